@@ -1,0 +1,92 @@
+// Sets of days. A worn date such as 3 V 18?2 allows days that are years apart, so a single range
+// wouldn't do.
+import ./calendar { Day }
+
+// The days from `first` to `last`, both included. It's empty if `last` comes before `first`.
+pub data Span { first: Day, last: Day }
+
+pub fn Span.has(self, day: Day) -> Bool { @first <= day <= @last }
+
+pub type DaySet { pub readonly spans: List<Span> }
+  // The spans are in order, with a gap between any two, and none is empty.
+  claim every span in @spans { span.first <= span.last }
+  claim every later in 0..@spans.size {
+    every earlier in 0..later { @spans[earlier].last + 1 < @spans[later].first }
+  }
+
+pub fn DaySet.has(self, day: Day) -> Bool { @spans.any(span => span.has(day)) }
+
+pub fn DaySet.is_empty(self) -> Bool { @spans.is_empty() }
+
+// The days that are in any of these spans, which may overlap and be in any order.
+pub fn DaySet.of(spans: [Span]) -> DaySet {
+  claim every day: Day { result.has(day) == spans.any(span => span.has(day)) }
+
+  sorted = spans.sorted_by(span => span.first)
+  var days = DaySet { spans: [] }
+  for at, span in sorted {
+    invariant every day: Day { days.has(day) == sorted[..at].any(done => done.has(day)) }
+    invariant every kept in days.spans { at > 0 and kept.first <= sorted[at - 1].first }
+
+    days.append(span)
+  }
+
+  days
+}
+
+fn DaySet.append(edit self, span: Span) {
+  proved require every kept in @spans { kept.first <= span.first }
+  claim every kept in @spans { kept.first <= span.first }
+  claim every day: Day { @has(day) == ((old self).has(day) or span.has(day)) }
+
+  if span.last < span.first { return }
+  end = @spans.size - 1
+  if end >= 0 and span.first <= @spans[end].last + 1 {
+    @spans[end].last = max(@spans[end].last, span.last)
+  } else {
+    @spans.push(span)
+  }
+}
+
+pub fn DaySet.intersection(self, other: DaySet) -> DaySet {
+  claim every day: Day { result.has(day) == (@has(day) and other.has(day)) }
+
+  var shared = List<Span>(), mine = 0, theirs = 0
+  while mine < @spans.size and theirs < other.spans.size {
+    invariant 0 <= mine <= @spans.size and 0 <= theirs <= other.spans.size
+    invariant every day: Day {
+      if shared.any(span => span.has(day)) { @has(day) and other.has(day) }
+    }
+
+    invariant every day: Day {
+      every i in 0..@spans.size {
+        every j in 0..other.spans.size {
+          if (i < mine or j < theirs) and @spans[i].has(day) and other.spans[j].has(day) {
+            shared.any(span => span.has(day))
+          }
+        }
+      }
+    }
+
+    (a, b) = (@spans[mine], other.spans[theirs])
+    if a.first <= b.last and b.first <= a.last {
+      shared.push(Span { first: max(a.first, b.first), last: min(a.last, b.last) })
+    }
+
+    if a.last < b.last { mine += 1 } else { theirs += 1 }
+  }
+
+  DaySet.of(shared)
+}
+
+// From the earliest day to the latest.
+pub fn DaySet.range(self) -> Span? {
+  claim (result is none) == @is_empty()
+  claim if result is some(range) {
+    @has(range.first) and @has(range.last) and every day: Day {
+      if @has(day) { range.has(day) }
+    }
+  }
+
+  Span { first: (try @spans.first()).first, last: (try @spans.last()).last }
+}
