@@ -1,0 +1,39 @@
+import ./ages { Age, Period }
+import ./calendar { day_of }
+import ./day_set { DaySet, Span }
+
+fn year(number: Int) -> DaySet {
+  DaySet.of([Span { first: day_of(number, 1, 1), last: day_of(number, 12, 31) }])
+}
+
+fn lived(years: u16) -> Clue {
+  :aged([Age.counted(Period {}, years, years, :year, :completed)])
+}
+
+// Each group as the positions of its clues, such as "0 2".
+fn groups(clues: [Clue]) -> List<Text> {
+  evidence = List.filled_by(clues.size, i => Evidence { mark_id: i, clue: clues[i] })
+  contradictions(evidence).map(group => group.map(piece => "{piece.mark_id}").join(" ")).sorted()
+}
+
+test "clues that agree aren't reported" {
+  expect groups([]).is_empty()
+  expect groups([:born(year(1842)), :died(year(1912)), lived(70)]).is_empty()
+}
+
+test "three clues are shown together when any two of them agree" {
+  expect groups([:born(year(1850)), :died(year(1912)), lived(70)]) == ["0 1 2"]
+}
+
+test "a clue that plays no part is left out" {
+  expect groups([:born(year(1842)), :died(year(1912)), :born(year(1843))]) == ["0 2"]
+}
+
+test "separate and overlapping contradictions are each reported" {
+  expect groups([:born(year(1842)), lived(70), :born(year(1843)), lived(71)]) == ["0 2", "1 3"]
+  expect groups([lived(70), lived(71), lived(72)]) == ["0 1", "0 2", "1 2"]
+}
+
+test "a date that the calendar lacks stands alone" {
+  expect groups([lived(70), :died(DaySet.of([]))]) == ["1"]
+}
