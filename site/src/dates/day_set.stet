@@ -90,3 +90,10 @@ pub fn DaySet.range(self) -> Span? {
 
   Span { first: (try @spans.first()).first, last: (try @spans.last()).last }
 }
+
+// Numbers in runs, so that 1, 2, 3 and 7 become 1 to 3, and 7 to 7.
+pub fn runs_of(numbers: [Int]) -> List<Span> {
+  claim every number in numbers { result.any(run => run.first <= number <= run.last) }
+
+  DaySet.of(numbers.map(number => Span { first: number, last: number })).spans
+}

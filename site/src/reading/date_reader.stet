@@ -1,0 +1,123 @@
+// Reads a carved date, such as "zm. 3 maja 19?2 r.", into every day that it could be.
+import ../dates/calendar { Day, Month, date_of, first_day, month_in }
+import ../dates/day_set { DaySet, Span }
+import ./months { every_month, month_names, months_for }
+import ./words { is_among, is_number, terms_of }
+import ./worn
+
+pub const earliest_year = 1000
+pub const latest_year = 2099
+
+// `meaning` tells the volunteer how the date was understood.
+pub data DateReading { days: DaySet, meaning: Text }
+
+// These say nothing about which day it was. Any other word, such as "około" (about) or "przed"
+// (before), makes the date unreadable, since passing over it would leave out possible dates.
+const fillers = """
+  ur urodz- zm zmar- um umar- zgin- poleg- d dn dnia dniu w we r rok roku go ego sie
+  natus nata obiit anno die born died on in of the st nd rd th
+  """
+
+// The parts as they're carved, where a missing one is empty.
+data Parts { day: Text = "", month: Text = "", year: Text = "" }
+
+pub fn read_date(text: Str) -> DateReading? {
+  parts = try parts_of(terms_of(text).filter(term => not is_among(term, fillers)))
+  (years, months, days) = (parts.years(), parts.months(), parts.days())
+  if years.is_empty() or months.is_empty() or days.is_empty() { return none }
+  DateReading { days: matching_days(years, months, days), meaning: parts.meaning() }
+}
+
+fn is_full_year(term: Str) -> Bool { is_number(term) and term.size == 4 }
+fn is_year(term: Str) -> Bool { is_number(term) and term.size is 2 | 4 }
+fn is_day(term: Str) -> Bool { is_number(term) and term.size <= 2 }
+
+fn parts_of(terms: [Text]) -> Parts? {
+  match terms {
+    [year] if is_full_year(year) => Parts { year }
+    [month, year] if is_full_year(year) and not is_full_year(month) => Parts { month, year }
+    [day, month] if is_day(day) and not is_number(month) => Parts { day, month }
+    [day, month, year] if is_day(day) and is_year(year) => Parts { day, month, year }
+    [year, month, day] if is_full_year(year) and is_day(day) => Parts { day, month, year }
+    [month, day, year] if is_day(day) and is_full_year(year) => Parts { day, month, year }
+    else => none
+  }
+}
+
+// A century that wasn't carved is as unknown as one that has worn away.
+fn Parts.full_year(self) -> Text { @year.pad_start(4, fill: '?') }
+
+fn Parts.years(self) -> List<Int> {
+  worn.readings(@full_year()).filter(year => earliest_year <= year <= latest_year)
+}
+
+fn Parts.months(self) -> List<Int> {
+  if @month.is_empty() { every_month } else { months_for(@month) }
+}
+
+fn Parts.days(self) -> List<Int> {
+  worn.readings(if @day.is_empty() { "??" } else { @day }).filter(day => 1 <= day <= 31)
+}
+
+fn Parts.meaning(self) -> Text {
+  names = @months().map(month => Text(month_names[month - 1]))
+  month = if @month.has('?') or @month.is_empty() { @month.upper_ascii() } else { names[0] }
+  var sentences: List<Text> = ["{@day} {month} {@full_year()}".trim()]
+  if @day.has('?') {
+    sentences.push("The day could be {worn.number_choices(@days())}")
+  }
+
+  if @month.has('?') { sentences.push("The month could be {worn.choices(names)}") }
+  if @full_year().has('?') {
+    sentences.push("The year could be {worn.number_choices(@years())}")
+  }
+
+  if @full_year().first_bytes(2).has('?') {
+    sentences.push("Only years from {earliest_year} to {latest_year} are considered")
+  }
+
+  "{sentences.join(". ")}."
+}
+
+// Every real date that has one of these years, one of these months and one of these days.
+fn matching_days(years: [Int], months: [Int], days: [Int]) -> DaySet {
+  claim every day: Day {
+    date = date_of(day)
+    if years.has(date.year) and months.has(date.month) and days.has(date.day) { result.has(day) }
+  }
+
+  days_within(years.flat_map(year => months.map(month => month_in(year, month))), days)
+}
+
+fn days_within(months: [Month], days: [Int]) -> DaySet {
+  claim every day: Day {
+    if months.has(calendar.month_of(day)) and days.has(date_of(day).day) { result.has(day) }
+  }
+
+  runs = day_set.runs_of(days)
+  var spans = List<Span>()
+  for at, month in months {
+    invariant every day: Day {
+      if months[..at].has(calendar.month_of(day)) and days.has(date_of(day).day) {
+        spans.any(span => span.has(day))
+      }
+    }
+
+    spans += runs_within(month, runs)
+  }
+
+  DaySet.of(spans)
+}
+
+// Runs of days of the month, such as the 20th to the 29th, as far as this month has them.
+fn runs_within(month: Month, runs: [Span]) -> List<Span> {
+  claim every day: Day {
+    if calendar.month_of(day) == month
+        and runs.any(run => run.first <= date_of(day).day <= run.last) {
+      result.any(span => span.has(day))
+    }
+  }
+
+  (start, end) = (first_day(month), first_day(month + 1))
+  runs.map(run => Span { first: start + run.first - 1, last: min(start + run.last, end) - 1 })
+}

@@ -1,0 +1,100 @@
+fn written(day: Day) -> Text {
+  date = calendar.date_of(day)
+  "{date.day}.{date.month}.{date.year}"
+}
+
+fn spans(text: Str) -> List<Text> {
+  reading = read_date(text) else panic("it should be readable")
+  reading.days.spans.map(span => if span.first == span.last {
+    written(span.first)
+  } else {
+    "{written(span.first)}-{written(span.last)}"
+  })
+}
+
+test "a whole date is read however it's carved" {
+  carved = each(
+    "3.V.1912",
+    "03.05.1912r.",
+    "† 3/5 1912",
+    "ZM. DN. 3-go MAJA 1912 ROKU",
+    "urodziła się dnia 3 maja 1912",
+    "1912-05-03",
+    "May 3rd, 1912",
+    "die 3 Maii 1912",
+  )
+  expect spans(carved) == ["3.5.1912"]
+  expect spans("9 PAŹDZ. 1901") == ["9.10.1901"]
+}
+
+test "a missing part could be anything" {
+  expect spans("1912 r.") == ["1.1.1912-31.12.1912"]
+  expect spans("w lutym 1912") == ["1.2.1912-29.2.1912"]
+  expect spans("3.V.12").size == 11
+  expect spans("3 maja").size == 1100
+}
+
+test "a worn digit is read as every digit that makes a date" {
+  expect spans("?1 IV 1912") == ["1.4.1912", "11.4.1912", "21.4.1912"]
+  expect spans("2? II 1900") == ["20.2.1900-28.2.1900"]
+  expect spans("3.1?.1912") == ["3.10.1912", "3.11.1912", "3.12.1912"]
+  expect spans("187?") == ["1.1.1870-31.12.1879"]
+  expect spans("29 II 190?") == ["29.2.1904", "29.2.1908"]
+  expect spans("????") == ["1.1.1000-31.12.2099"]
+}
+
+test "a worn numeral or name is read as every month that it could be" {
+  expect spans("3.?II.1912") == ["3.3.1912", "3.7.1912", "3.12.1912"]
+  expect spans("3 ma? 1912") == ["3.3.1912", "3.5.1912"]
+  expect spans("3.?.1912").size == 12
+}
+
+test "a date that the calendar lacks has no days" {
+  expect spans(each("31 IV 1912", "29 II 1900")).is_empty()
+}
+
+test "nothing is read from a date that says more than is understood" {
+  text = each(
+    "",
+    "ok. 1912",
+    "przed 1912",
+    "~1912",
+    "1912?",
+    "1850-1912",
+    "????-1912",
+    "1912/13",
+    "3/15 V 1890",
+    "12",
+    "19[1]2",
+    "3.13.1912",
+    "32 V 1912",
+    "3012",
+    "Jan",
+    "3.05",
+  )
+  expect read_date(text) is none
+}
+
+test "the meaning spells out what's worn, and what's assumed" {
+  expect read_date("zm. 3.V.1912")?.meaning == "3 May 1912."
+  expect read_date("?3.?I.18?2")?.meaning
+    == "?3 ?I 18?2. The day could be 3, 13 or 23. "
+      + "The month could be February, June or November. "
+      + "The year could be any of 10 from 1802 to 1892."
+  expect read_date("?912")?.meaning
+    == "?912. The year could be 1912. Only years from 1000 to 2099 are considered."
+}
+
+type RecentDay = Int where 600_000 <= it <= 740_000
+
+test "wearing any digits off a date never loses it" (day: RecentDay, is_worn: [Bool; 10]) {
+  date = calendar.date_of(day)
+  var carved = ""
+  for at, sign in "{date.day.zero_pad(2)}.{date.month.zero_pad(2)}.{date.year}".bytes {
+    carved.push_char(if is_worn[at] and sign != '.' { '?' } else { Char(sign) })
+  }
+
+  expect read_date(carved) is some(reading) and reading.days.has(day)
+}
+
+test "no text makes the reader panic" (text: Text) { _ = read_date(text) }
