@@ -1,0 +1,63 @@
+fn summary(text: Str) -> Text? {
+  phrase = try phrase_of(text)
+  amounts = phrase.amounts.map(amount => "{amount.digits} {amount.unit.name}")
+  "{phrase.counting.name} {amounts.join(" ")}"
+}
+
+test "years that were lived" {
+  text = each(
+    "żył lat 70",
+    "PRZEŻYWSZY LAT 70",
+    "w wieku 70-ciu lat",
+    "ż. l. 70",
+    "lat 70",
+    "żyła lat siedemdziesiąt",
+    "lived seventy years",
+  )
+  expect summary(text) == "completed 70 year"
+  expect summary("w wieku 1 roku") == "completed 1 year"
+}
+
+test "a year that was only begun" {
+  text = each(
+    "zm. w 70 roku życia",
+    "w 70-tym r.ż.",
+    "w 70 r. życia",
+    "w 70 roku wieku swego",
+    "w siedemdziesiątym roku życia",
+    "w 70 wiośnie",
+    "died in the seventieth year",
+    "in her 70th year",
+  )
+  expect summary(text) == "running 70 year"
+  expect summary("w trzecim miesiącu życia") == "running 3 month"
+}
+
+test "an age that doesn't say which is kept open" {
+  expect summary(each("70", "70 r.", "aetatis suae 70", "żył 70-ty rok")) == "either 70 year"
+}
+
+test "numbers of several words, and ages of several units" {
+  expect summary("żył lat sto dwadzieścia trzy") == "completed 123 year"
+  expect summary("w dwudziestej drugiej wiośnie życia") == "running 22 year"
+  expect summary("żył lat 2, mies. 3 i dni 1?") == "completed 2 year 3 month 1? day"
+  expect summary("dwadzieścia lat trzy miesiące") == "completed 20 year 3 month"
+}
+
+test "nothing is read from an age that says more than is understood" {
+  text = each(
+    "",
+    "żył",
+    "około 70 lat",
+    "ponad 70 lat",
+    "70-75 lat",
+    "1,5 roku",
+    "1 1/2 roku",
+    "rok i 3 miesiące",
+    "3 dni 2 lata",
+    "1912",
+    "dwa trzy lata",
+    "w 3 roku i 2 miesiącu",
+  )
+  expect summary(text) is none
+}
