@@ -1,0 +1,53 @@
+import ./examples { examples }
+import ./stone { marked_stone }
+
+fn dates(person: Person) -> (Text, Text) {
+  (wording.range_text(person.lifespan.births), wording.range_text(person.lifespan.deaths))
+}
+
+fn alone(clues: [(Kind, Str)]) -> Person {
+  inscription = clues.map(((_, text)) => text).join("\n")
+  people_on(marked_stone(inscription, clues.map(((kind, text)) => (Size(0), kind, text))))[0]
+}
+
+test "each person on a shared stone gets their own dates" {
+  [jan, zofia] = people_on(examples[0]) else panic("there are two people")
+  expect jan.full_name() == "JAN ŁĘCCY" and dates(jan) == ("4 May 1841 – 3 May 1842", "3 May 1912")
+  expect dates(zofia) == ("14 Feb 1856", "14 Feb 1925 – 31 Dec 1925")
+}
+
+test "an end that no clue limits stays open" {
+  expect dates(alone([])) == ("Unknown", "Unknown")
+  expect dates(alone([(:age, "lat 199")])) == ("Unknown", "Unknown")
+  expect dates(alone([(:death, "1912")])).0 == "31 Dec 1912 or earlier"
+  expect dates(alone([(:birth, "1912")])).1 == "1 Jan 1912 or later"
+}
+
+test "an age in years, months and days gives the very day" {
+  expect dates(alone([(:death, "5 III 1900"), (:age, "żył 2 lata 3 mies. 10 dni")])).0
+    == "23 Nov 1897"
+}
+
+test "an unreadable clue narrows nothing" {
+  person = alone([(:death, "1912"), (:age, "około 70 lat")])
+  expect person.findings.map(finding => finding.is_unreadable()) == [false, true]
+  expect dates(person).0 == "31 Dec 1912 or earlier"
+}
+
+test "a contradiction says what each clue would have to be" {
+  [contradiction] = people_on(examples[1])[0].contradictions else panic("there's one")
+  expect contradiction.parties.map(party => "{party.finding.carved}: {party.hint}") == [
+    "19.III.1831: The others give 3 Nov 1820 – 2 Nov 1821.",
+    "2.XI.1893: The others give 19 Mar 1903 – 18 Mar 1904.",
+    "przeżywszy lat 72: The dates give an age of 62.",
+  ]
+}
+
+test "a contradiction's title fits its clues" {
+  expect alone([(:death, "30 II 1912")]).contradictions[0].title()
+    == "The calendar has no such date"
+  expect alone([(:death, "1912"), (:birth, "1913")]).contradictions[0].title()
+    == "The birth comes after the death"
+  expect alone([(:age, "lat 70"), (:age, "w 70 roku")]).contradictions[0].title()
+    == "These can't both be true"
+}
