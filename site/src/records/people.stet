@@ -33,10 +33,8 @@ pub data Person {
 
 pub fn people_on(stone: Stone) -> List<Person> {
   findings = marked_words(stone).map(understood)
-  List.filled_by(
-    stone.person_count,
-    number => person_from(number, findings.filter(finding => finding.mark.person == number)),
-  )
+  stone.people()
+    .map(number => person_from(number, findings.filter(finding => finding.mark.person == number)))
 }
 
 // The marks with their words, which are yet to be read. Those of a kind are in the order of the

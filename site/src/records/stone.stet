@@ -41,9 +41,14 @@ pub data Stone {
 
 pub Stone is Json
 
+// A stone, and the id that it's saved under.
+pub data Listed { key id: Text, stone: Stone }
+
 pub fn Stone.title(self) -> Text {
   if @place.is_blank() { "Stone {@number}" } else { @place }
 }
+
+pub fn Stone.people(self) -> List<Size> { List.filled_by(@person_count, person => person) }
 
 // The whole words that a passage touches, as they were typed.
 pub fn carved(inscription: Str, words: [Word], passage: Passage) -> Str {
