@@ -1,3 +1,4 @@
+import widgets/tooltips
 import ./state/cemetery
 import ./views/workbench { Workbench }
 
@@ -9,5 +10,6 @@ view Page() {
     <main>
       if not cemetery.is_loading { <Workbench/> }
     </main>
+    <tooltips.Tooltips/>
   </div>
 }

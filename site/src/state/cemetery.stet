@@ -20,3 +20,5 @@ task add_examples {
   if not @store.all.is_empty() { return }
   for example in examples { @store.set("example-{example.number}", example) }
 }
+
+pub fn save(id: Str, stone: Stone) { @store.set(id, stone) }

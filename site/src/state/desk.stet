@@ -13,3 +13,10 @@ pub live open_stone = @current?.stone else Stone {}
 pub live persons = people_on(@open_stone)
 
 pub fn open(id: Str) { @last_opened.set(id) }
+
+pub fn change(make_change: fn(edit Stone)) {
+  listed = @current else return
+  var changed = copy listed.stone
+  make_change(edit changed)
+  if changed != listed.stone { cemetery.save(listed.id, changed) }
+}

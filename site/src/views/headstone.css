@@ -33,6 +33,8 @@
   text-shadow: 0 -1px 0 #000c;
   white-space: pre-wrap;
   overflow-wrap: anywhere;
+  -webkit-user-select: none;
+  user-select: none;
 }
 
 .piece { position: relative; }
@@ -55,4 +57,15 @@
   font: 0.62rem / 1.2 var(--font-sans);
   white-space: nowrap;
   color: #c9cdc6;
+}
+
+/* A word is a button that looks like the text around it. */
+button.piece { all: unset; position: relative; cursor: pointer; }
+button.piece:hover, button.piece:focus-visible { color: #fff; text-shadow: 0 0 8px #fff9; }
+button.piece:focus-visible { outline: 2px solid #fff; outline-offset: -2px; border-radius: 3px; }
+
+.inscription .piece.selected {
+  background: linear-gradient(#f2eddf 0 0) center / 100% 1.3rem no-repeat;
+  color: #1d2022;
+  text-shadow: none;
 }

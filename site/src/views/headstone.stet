@@ -3,6 +3,7 @@ import markup
 import ../records/lettering { Piece, pieces_of }
 import ../records/stone { Kind }
 import ../state/desk
+import ../state/marker
 import ./colors { color_of }
 
 // These have to fit under a short word.
@@ -28,14 +29,40 @@ pub view Headstone() {
 }
 
 view Lettering(piece: Piece) {
-  <span class="piece">
-    {piece.text}
-    <Underlines piece={piece}/>
-  </span>
+  live is_selected = marker.passage?.overlaps(piece.passage) else false
+
+  if piece.word is some(word) {
+    <WordButton word={word} class.selected={@is_selected}>
+      {piece.text}<Underlines piece={piece}/>
+    </WordButton>
+  } else {
+    <span class="piece" class.selected={@is_selected}>{piece.text}<Underlines piece={piece}/></span>
+  }
+}
+
+// The Tab key stops at just one word, and the arrows move from there.
+view WordButton(word: Size, children: view(), ...button) {
+  <button
+    id="word-{word}"
+    class="piece"
+    tabindex={if word == (marker.selected?.head else 0) { 0 } else { -1 }}
+    on.click={marker.click(word, event.shift)}
+    on.pointerdown={if event.button == 0 and not event.touch { marker.press(word) }}
+    on.pointerenter={marker.drag_to(word)}
+    on.keydown={match event.key {
+      "ArrowLeft" => marker.step(word, -1, event.shift)
+      "ArrowRight" => marker.step(word, 1, event.shift)
+      else => {}
+    }}
+    ...
+  >
+    children()
+  </button>
 }
 
 view Underlines(piece: Piece) {
-  if piece.people.is_empty() { return }
+  // A line break has no width to underline.
+  if piece.people.is_empty() or piece.text.has('\n') { return }
 
   <span
     class="underlines"

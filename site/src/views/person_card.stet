@@ -3,6 +3,8 @@ import icons { Icon }
 import ../dates/day_set { DaySet }
 import ../records/people { Contradiction, Finding, Person }
 import ../records/wording
+import ../state/desk
+import ../state/marker
 import ./colors { color_of }
 
 const most_spans_listed = 40
@@ -11,6 +13,14 @@ pub view PersonCard(person: Person) {
   <article class="person {color_of(person.number)}" aria-label={person.full_name()}>
     <header>
       <h2>{person.full_name()}" "<small>{person.name(:maiden_name)}</small></h2>
+      <button
+        class="ghost icon small"
+        aria-label="Remove {person.full_name()}"
+        data-tip="Remove this person"
+        on.click={marker.remove_person(person.number)}
+      >
+        <Icon name={icons.user_x}/>
+      </button>
     </header>
     if person.findings.is_empty() {
       <p class="muted">"Nothing is marked for this person yet."</p>
@@ -78,6 +88,16 @@ view FindingRow(finding: Finding) {
       } else if not finding.meaning.is_empty() {
         <small class="muted">{finding.meaning}</small>
       }
+    </div>
+    <div class="actions">
+      <button
+        class="ghost icon small"
+        aria-label="Unmark {finding.carved}"
+        data-tip="Unmark"
+        on.click={desk.change(it => it.remove_mark(finding.mark))}
+      >
+        <Icon name={icons.x}/>
+      </button>
     </div>
   </li>
 }

@@ -1,0 +1,20 @@
+// Steps that the page tests share.
+import test_tabs { BrowserTab, css, open_tab }
+
+pub fn word(text: Str) -> Text { css("button.piece", text: text) }
+
+pub fn mark(tab: BrowserTab, first: Str, last: Str, kind: Str) {
+  tab.click(word(first))
+  if last != first { tab.click(word(last)) }
+  tab.click(css(".kinds button", text: kind))
+}
+
+pub fn ranges(tab: BrowserTab) -> List<Text> { tab.texts(css(".range")) }
+
+pub fn marked_words(tab: BrowserTab) -> List<Text> { tab.texts(css(".findings .carved")) }
+
+pub fn open_unmarked_stone() -> BrowserTab {
+  tab = open_tab("/")
+  tab.click("Example: one to try")
+  tab
+}
