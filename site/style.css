@@ -18,3 +18,15 @@
 .person-5 { --person: light-dark(#5350b0, #b3b1fa); }
 
 .carved { font-family: var(--font-carved); font-size: 1.05rem; }
+
+/* The tools under the stone, which stay in reach while a tall one is scrolled. */
+.tool-tray {
+  position: sticky;
+  bottom: 0;
+  display: grid;
+  grid-template-columns: minmax(0, 1fr);
+  gap: 0.45rem;
+  padding: 0.5rem 0.75rem 0.75rem;
+  border-block: 1px solid var(--border);
+  background: var(--card);
+}

@@ -1,3 +1,4 @@
+import widgets/dialog
 import widgets/tooltips
 import ./state/cemetery
 import ./views/workbench { Workbench }
@@ -10,6 +11,7 @@ view Page() {
     <main>
       if not cemetery.is_loading { <Workbench/> }
     </main>
+    <dialog.ConfirmDialog/>
     <tooltips.Tooltips/>
   </div>
 }

@@ -18,3 +18,9 @@ pub fn open_unmarked_stone() -> BrowserTab {
   tab.click("Example: one to try")
   tab
 }
+
+pub fn add_stone(tab: BrowserTab, inscription: Str) {
+  tab.click("New stone")
+  tab.paste("Inscription", inscription)
+  tab.click("Mark the names and dates")
+}

@@ -1,5 +1,7 @@
 // Every stone, as it's saved in this browser.
+import page
 import storage
+import widgets/dialog
 import ../records/examples { examples }
 import ../records/stone { Listed, Stone }
 
@@ -22,3 +24,22 @@ task add_examples {
 }
 
 pub fn save(id: Str, stone: Stone) { @store.set(id, stone) }
+
+// Puts a stone at the end of the list, and returns its id.
+pub fn add(stone: Stone) -> Text {
+  id = page.uuid()
+  save(id, Stone { ..stone, number: (@stones.last()?.stone.number else 0) + 1 })
+  id
+}
+
+pub action delete(listed: Listed) {
+  skip if running
+
+  is_sure = await dialog.confirm(
+    "Delete “{listed.stone.title()}”?",
+    detail: "Its inscription and marks can't be brought back.",
+    accept: "Delete",
+    is_destructive: true,
+  )
+  if is_sure { @store.remove(listed.id) }
+}

@@ -1,6 +1,7 @@
 // The stone that's being worked on.
 import storage
 import ../records/people { people_on }
+import ../records/retyping { retyped }
 import ../records/stone { Listed, Stone }
 import ./cemetery
 
@@ -12,11 +13,71 @@ pub live current: Listed? =
 pub live open_stone = @current?.stone else Stone {}
 pub live persons = people_on(@open_stone)
 
+pub var is_transcribing = false
+
+// What this tab last saved, by which a change from elsewhere is noticed.
+var last_saved: Listed? = none
+
+// The stone as it was when this run of typing began. Marks are always moved from there, so one
+// whose words are deleted and typed again comes back.
+var before_typing: Stone? = none
+
+pub live lost_marks =
+  @before_typing.map(before => before.marks.size - @open_stone.marks.size) else 0
+
+task forget_the_past {
+  restart on @current
+
+  if @current == @last_saved { return }
+  @last_saved = none
+  @before_typing = none
+}
+
+task choose_mode {
+  restart on @current?.id
+
+  @is_transcribing = @open_stone.inscription.is_blank()
+}
+
 pub fn open(id: Str) { @last_opened.set(id) }
 
+pub fn start_new_stone() {
+  untouched = cemetery.stones.last_where(it => it.stone == Stone { number: it.stone.number })
+  open(untouched?.id else cemetery.add(Stone {}))
+  set_transcribing(true)
+}
+
+pub fn set_transcribing(is_on: Bool) {
+  @is_transcribing = is_on
+  @before_typing = none
+  if is_on { Window.focus("inscription") }
+}
+
 pub fn change(make_change: fn(edit Stone)) {
-  listed = @current else return
-  var changed = copy listed.stone
+  var changed = copy @open_stone
   make_change(edit changed)
-  if changed != listed.stone { cemetery.save(listed.id, changed) }
+  if changed == @open_stone { return }
+  @before_typing = none
+  save(changed)
+}
+
+pub fn type_inscription(text: Str) {
+  save(Stone { ..retyped(begin_typing(), text), place: @open_stone.place })
+}
+
+pub fn type_place(place: Str) {
+  _ = begin_typing()
+  save(Stone { ..@open_stone, place })
+}
+
+fn begin_typing() -> Stone {
+  if @before_typing is some(before) { return before }
+  @before_typing = @open_stone
+  @open_stone
+}
+
+fn save(changed: Stone) {
+  id = @current?.id else return
+  @last_saved = Listed { id, stone: changed }
+  cemetery.save(id, changed)
 }

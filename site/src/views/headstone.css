@@ -37,6 +37,22 @@
   user-select: none;
 }
 
+textarea.inscription {
+  display: block;
+  width: 100%;
+  max-height: none;
+  padding: 0;
+  border: 0;
+  outline: 0;
+  box-shadow: none;
+  background: none;
+  color: inherit;
+  resize: none;
+}
+
+textarea::placeholder { color: #b9bdb6; font-style: italic; }
+.headstone:has(textarea:focus) { outline: 2px solid var(--ring); outline-offset: 2px; }
+
 .piece { position: relative; }
 
 .underlines {

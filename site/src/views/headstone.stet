@@ -17,15 +17,34 @@ table short_label(kind: Kind) -> Str {
 }
 
 pub view Headstone() {
+  <div class="headstone">
+    if desk.is_transcribing { <Transcription/> } else { <Inscription/> }
+  </div>
+}
+
+// A phone mustn't "correct" an old spelling.
+view Transcription() {
+  <textarea
+    id="inscription"
+    key={desk.current?.id}
+    class="inscription"
+    aria-label="Inscription"
+    lang="pl"
+    placeholder="Type it as it's carved,\nwith ? for each worn digit"
+    spellcheck="false"
+    autocorrect="off"
+    autocapitalize="off"
+    value={desk.open_stone.inscription}
+    on.input={desk.type_inscription(value)}
+  ></textarea>
+}
+
+view Inscription() {
   live pieces = pieces_of(desk.open_stone)
 
-  <div class="headstone">
-    <p class="inscription" lang="pl">
-      for i, piece in @pieces key i {
-        <Lettering piece={piece}/>
-      }
-    </p>
-  </div>
+  <p class="inscription" lang="pl">
+    for i, piece in @pieces key i { <Lettering piece={piece}/> }
+  </p>
 }
 
 view Lettering(piece: Piece) {

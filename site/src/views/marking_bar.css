@@ -1,14 +1,4 @@
-.marking-bar {
-  --person: var(--foreground);
-  position: sticky;
-  bottom: 0;
-  display: grid;
-  grid-template-columns: minmax(0, 1fr);
-  gap: 0.45rem;
-  padding: 0.4rem 0.75rem 0.75rem;
-  border-block: 1px solid var(--border);
-  background: var(--card);
-}
+.targets { --person: var(--foreground); }
 
 .prompt { display: flex; align-items: center; gap: 0.6rem; height: 2.25rem; margin: 0; font-size: 0.875rem; line-height: 1.2; }
 .prompt q { overflow: hidden; text-overflow: ellipsis; white-space: nowrap; font-weight: 700; line-height: 2; }

@@ -6,7 +6,7 @@ import ../state/marker { Target }
 import ./colors { color_of }
 
 pub view MarkingBar() {
-  <div class="marking-bar">
+  <div class="tool-tray">
     <Prompt/>
     <div class="targets" role="group" aria-label="Whose words these are">
       for person in desk.persons {

@@ -1,11 +1,21 @@
 // The list of stones, from which one is opened.
+import icons { Icon }
 import ../records/stone { Listed }
 import ../state/cemetery
 import ../state/desk
 
 pub view StoneList() {
+  task show_open_stone {
+    restart on desk.current?.id
+
+    if desk.current is some(listed) { Window.reveal_row("stone-list", listed.id) }
+  }
+
   <nav class="stones" aria-label="Stones">
-    <ul>
+    <button class="primary" on.click={desk.start_new_stone()}>
+      <Icon name={icons.plus}/>"New stone"
+    </button>
+    <ul id="stone-list">
       for listed in cemetery.stones row_height 56 {
         <li><StoneButton listed={listed}/></li>
       }
