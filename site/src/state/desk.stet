@@ -1,5 +1,6 @@
 // The stone that's being worked on.
 import storage
+import extra/undo
 import ../records/people { people_on }
 import ../records/retyping { retyped }
 import ../records/stone { Listed, Stone }
@@ -25,12 +26,18 @@ var before_typing: Stone? = none
 pub live lost_marks =
   @before_typing.map(before => before.marks.size - @open_stone.marks.size) else 0
 
+var history = undo.History<Stone>.new()
+pub live can_undo = @history.can_undo()
+pub live can_redo = @history.can_redo()
+
+// Otherwise Undo would put one stone's past on another, or erase what another tab has done.
 task forget_the_past {
   restart on @current
 
   if @current == @last_saved { return }
   @last_saved = none
   @before_typing = none
+  @history.clear()
 }
 
 task choose_mode {
@@ -58,7 +65,20 @@ pub fn change(make_change: fn(edit Stone)) {
   make_change(edit changed)
   if changed == @open_stone { return }
   @before_typing = none
+  @history.record(@open_stone)
   save(changed)
+}
+
+pub fn undo_step() {
+  var restored = copy @open_stone
+  @before_typing = none
+  if @history.undo(edit restored) { save(restored) }
+}
+
+pub fn redo_step() {
+  var restored = copy @open_stone
+  @before_typing = none
+  if @history.redo(edit restored) { save(restored) }
 }
 
 pub fn type_inscription(text: Str) {
@@ -70,8 +90,10 @@ pub fn type_place(place: Str) {
   save(Stone { ..@open_stone, place })
 }
 
+// A whole run of typing is one step to undo.
 fn begin_typing() -> Stone {
   if @before_typing is some(before) { return before }
+  @history.record(@open_stone)
   @before_typing = @open_stone
   @open_stone
 }

@@ -25,10 +25,15 @@ pub live target: Target = match @chosen {
   :everyone => if desk.open_stone.person_count > 1 { :everyone } else { :person(0) }
 }
 
-task start_afresh {
-  restart on desk.current?.id, desk.open_stone.inscription
+task drop_stale_selection {
+  restart on desk.current?.id, desk.open_stone.inscription, desk.is_transcribing
 
   @selected = none
+}
+
+task begin_with_first_person {
+  restart on desk.current?.id
+
   @chosen = :person(0)
 }
 

@@ -1,9 +1,12 @@
 // Assigns the selected words to a person, as a name, a date or an age.
 import icons { Icon }
+import markup
 import ../records/stone { Kind, most_people }
+import ../state/commands
 import ../state/desk
 import ../state/marker { Target }
 import ./colors { color_of }
+import ./icon_button { IconButton }
 
 pub view MarkingBar() {
   <div class="tool-tray">
@@ -27,7 +30,13 @@ pub view MarkingBar() {
     </div>
     <div class="kinds" role="group" aria-label="What these words are">
       for kind in Kind.all {
-        <button class="small" disabled={marker.passage is none} on.click={marker.mark_as(kind)}>
+        <button
+          class="small"
+          data-tip="Shortcut"
+          data-tip-keys={markup.attribute_text(commands.key_for(kind).upper_ascii())}
+          disabled={marker.passage is none}
+          on.click={marker.mark_as(kind)}
+        >
           {kind.label}
         </button>
       }
@@ -42,9 +51,9 @@ view Prompt() {
       if marker.selected?.is_open == true {
         <small class="muted">"For a phrase, click its last word."</small>
       }
-      <button class="ghost icon small" aria-label="Clear selection" on.click={marker.clear()}>
+      <IconButton label="Clear selection" on.click={marker.clear()}>
         <Icon name={icons.x}/>
-      </button>
+      </IconButton>
     } else {
       "Select words on the stone, then say whose and what they are."
     }

@@ -27,7 +27,7 @@ summary { padding: 0; min-height: 0; font-weight: 400; }
 .findings li { display: grid; grid-template-columns: 5.75rem 1fr auto; gap: 0.5rem; align-items: baseline; }
 
 .actions { display: flex; align-self: start; margin-block: -0.15rem; }
-button.icon { color: var(--muted-foreground); }
+.person :global(button.icon) { color: var(--muted-foreground); }
 
 .contradiction {
   padding: 0.65rem;

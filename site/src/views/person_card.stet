@@ -6,6 +6,7 @@ import ../records/wording
 import ../state/desk
 import ../state/marker
 import ./colors { color_of }
+import ./icon_button { IconButton }
 
 const most_spans_listed = 40
 
@@ -13,14 +14,12 @@ pub view PersonCard(person: Person) {
   <article class="person {color_of(person.number)}" aria-label={person.full_name()}>
     <header>
       <h2>{person.full_name()}" "<small>{person.name(:maiden_name)}</small></h2>
-      <button
-        class="ghost icon small"
-        aria-label="Remove {person.full_name()}"
-        data-tip="Remove this person"
+      <IconButton
+        label="Remove {person.full_name()}"
         on.click={marker.remove_person(person.number)}
       >
         <Icon name={icons.user_x}/>
-      </button>
+      </IconButton>
     </header>
     if person.findings.is_empty() {
       <p class="muted">"Nothing is marked for this person yet."</p>
@@ -90,14 +89,12 @@ view FindingRow(finding: Finding) {
       }
     </div>
     <div class="actions">
-      <button
-        class="ghost icon small"
-        aria-label="Unmark {finding.carved}"
-        data-tip="Unmark"
+      <IconButton
+        label="Unmark {finding.carved}"
         on.click={desk.change(it => it.remove_mark(finding.mark))}
       >
         <Icon name={icons.x}/>
-      </button>
+      </IconButton>
     </div>
   </li>
 }

@@ -4,6 +4,7 @@ import ../records/stone { Listed }
 import ../state/cemetery
 import ../state/desk
 import ./headstone { Headstone }
+import ./icon_button { IconButton }
 import ./marking_bar { MarkingBar }
 import ./person_card { PersonCard }
 import ./stone_list { StoneList }
@@ -42,13 +43,14 @@ view Toolbar(listed: Listed) {
     >
       <Icon name={icons.pencil}/>"Edit text"
     </button>
-    <button
-      class="ghost icon small"
-      aria-label="Delete stone"
-      data-tip="Delete stone"
-      on.click={cemetery.delete(listed)}
-    >
+    <IconButton label="Undo" disabled={not desk.can_undo} on.click={desk.undo_step()}>
+      <Icon name={icons.undo_2}/>
+    </IconButton>
+    <IconButton label="Redo" disabled={not desk.can_redo} on.click={desk.redo_step()}>
+      <Icon name={icons.redo_2}/>
+    </IconButton>
+    <IconButton label="Delete stone" on.click={cemetery.delete(listed)}>
       <Icon name={icons.trash_2}/>
-    </button>
+    </IconButton>
   </div>
 }
