@@ -15,9 +15,7 @@ pub fn Finding.text(self) -> Str {
   if @mark.read_as.is_empty() { @carved } else { @mark.read_as }
 }
 
-pub fn Finding.is_unreadable(self) -> Bool {
-  @mark.kind is :birth | :death | :age and @clue is none
-}
+pub fn Finding.is_unreadable(self) -> Bool { @mark.kind.is_clue and @clue is none }
 
 // One clue of a contradiction, and what the others would have it be, if there's more to say.
 pub data Party { finding: Finding, hint: Text }

@@ -2,13 +2,13 @@
 import json { Json }
 import ../reading/words { Word }
 
-pub table Kind | label: Str {
-  given_name   | "Given name"
-  surname      | "Surname"
-  maiden_name  | "Maiden name"
-  birth        | "Born"
-  death        | "Died"
-  age          | "Age"
+pub table Kind | label: Str    | is_clue: Bool {
+  given_name   | "Given name"  | false
+  surname      | "Surname"     | false
+  maiden_name  | "Maiden name" | false
+  birth        | "Born"        | true
+  death        | "Died"        | true
+  age          | "Age"         | true
 }
 
 // The bytes of the inscription from `start` up to `end`.

@@ -26,6 +26,9 @@ summary { padding: 0; min-height: 0; font-weight: 400; }
 .findings { display: grid; gap: 0.15rem; }
 .findings li { display: grid; grid-template-columns: 5.75rem 1fr auto; gap: 0.5rem; align-items: baseline; }
 
+.set-aside .carved { text-decoration: line-through; }
+.read-as { font-size: 0.875rem; color: var(--person); }
+
 .actions { display: flex; align-self: start; margin-block: -0.15rem; }
 .person :global(button.icon) { color: var(--muted-foreground); }
 
@@ -37,5 +40,6 @@ summary { padding: 0; min-height: 0; font-weight: 400; }
 }
 
 .contradiction h3 { display: flex; gap: 0.4rem; align-items: center; margin: 0 0 0.5rem; font: 600 0.95rem var(--font-sans); color: var(--destructive); }
+.contradiction > small { display: block; margin-top: 0.5rem; }
 .contradiction ul { display: grid; grid-template-columns: repeat(auto-fit, minmax(8rem, 1fr)); gap: 0.4rem; }
 .contradiction li { display: flex; flex-direction: column; gap: 0.2rem; padding: 0.5rem; border-radius: var(--radius); background: var(--card); }

@@ -7,6 +7,7 @@ import ../state/desk
 import ../state/marker
 import ./colors { color_of }
 import ./icon_button { IconButton }
+import ./reading_dialog { ReadingDialog }
 
 const most_spans_listed = 40
 
@@ -74,21 +75,34 @@ view ContradictionBox(contradiction: Contradiction) {
         </li>
       }
     </ul>
+    <small>
+      "Check them against the stone. If the mason slipped, set a clue aside with its "
+      <Icon name={icons.glasses}/>
+      " button."
+    </small>
   </section>
 }
 
 view FindingRow(finding: Finding) {
-  <li>
+  // If another tab changes what's in this row, the dialog closes and doesn't move on to that.
+  var being_read: Finding? = none
+
+  <li class.set-aside={finding.mark.is_set_aside}>
     <span class="kind">{finding.mark.kind.label}</span>
     <div>
       <CarvedWords finding={finding}/>
-      if finding.is_unreadable() {
+      if finding.mark.is_set_aside {
+        <small class="warning">"This is set aside, so it doesn't narrow the dates."</small>
+      } else if finding.is_unreadable() {
         <small class="warning">"This can't be read, so it doesn't narrow the dates."</small>
       } else if not finding.meaning.is_empty() {
         <small class="muted">{finding.meaning}</small>
       }
     </div>
     <div class="actions">
+      <IconButton label="Change how {finding.carved} is read" on.click={@being_read = finding}>
+        <Icon name={icons.glasses}/>
+      </IconButton>
       <IconButton
         label="Unmark {finding.carved}"
         on.click={desk.change(it => it.remove_mark(finding.mark))}
@@ -96,9 +110,17 @@ view FindingRow(finding: Finding) {
         <Icon name={icons.x}/>
       </IconButton>
     </div>
+    if @being_read == finding {
+      <ReadingDialog finding={finding} on.close={@being_read = none}/>
+    }
   </li>
 }
 
 view CarvedWords(finding: Finding) {
-  <p><span class="carved" lang="pl">{finding.carved}</span></p>
+  <p>
+    <span class="carved" lang="pl">{finding.carved}</span>
+    if not finding.mark.read_as.is_empty() {
+      " "<em class="read-as">"read as {finding.mark.read_as}"</em>
+    }
+  </p>
 }
