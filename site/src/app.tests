@@ -1,4 +1,4 @@
-import test_tabs { css, open_tab }
+import test_tabs { BrowserTab, css, open_tab }
 
 with test_tabs
 
@@ -29,4 +29,24 @@ test "a range with gaps lists what's in it" {
   tab.click("Example: a mason's slip")
   tab.click(css("dl > div:last-child summary"))
   expect tab.texts(css(".spans li")) == ["4 Jan 1894", "14 Jan 1894", "24 Jan 1894"]
+}
+
+// The year in which each bar begins, measured against the years that are written on the axis.
+fn drawn_years(tab: BrowserTab, bars: Str) -> List<Int> {
+  years = tab.texts(css(".axis span")).map(text => text.to_float() else panic("it's a year"))
+  axis = tab.bounding_box(css(".axis"))
+  years_per_pixel = (years[years.size - 1] - years[0]) / axis.width
+  tab.bounding_boxes(css(bars))
+    .map(bar => (years[0] + (bar.x - axis.x) * years_per_pixel).floor().to_int_clamped(0, 9999))
+}
+
+test "the timeline draws each possible birth and death at its year" {
+  tab = open_tab("/")
+  expect drawn_years(tab, ".lane .birth") == [1841, 1856]
+  expect drawn_years(tab, ".lane .death") == [1912, 1925]
+
+  tab.click("Unmark w 70 roku życia")
+  tab.click("Unmark żył lat 70")
+  expect drawn_years(tab, ".lane .birth") == List.filled_by(10, decade => 1806 + 10 * decade)
+  expect drawn_years(tab, ".person-0 .open-ended") == [1800]
 }

@@ -5,6 +5,7 @@ import ../state/cemetery
 import ../state/desk
 import ./headstone { Headstone }
 import ./icon_button { IconButton }
+import ./lifelines { Lifelines }
 import ./marking_bar { MarkingBar }
 import ./person_card { PersonCard }
 import ./stone_list { StoneList }
@@ -20,6 +21,7 @@ pub view Workbench() {
         if desk.is_transcribing { <TypingBar/> } else { <MarkingBar/> }
       </section>
       <section class="people" aria-label="People on this stone" tabindex="-1" key={listed.id}>
+        <Lifelines/>
         for person in desk.persons { <PersonCard person={person}/> }
       </section>
     } else {
