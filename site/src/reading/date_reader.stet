@@ -62,7 +62,10 @@ fn Parts.days(self) -> List<Int> {
 fn Parts.meaning(self) -> Text {
   names = @months().map(month => Text(month_names[month - 1]))
   month = if @month.has('?') or @month.is_empty() { @month.upper_ascii() } else { names[0] }
-  var sentences: List<Text> = ["{@day} {month} {@full_year()}".trim()]
+  day: Text = if @day.is_empty() { "Any day in" } else { @day }
+  var sentences: List<Text> = [
+    [day, month, @full_year()].filter(part => not part.is_empty()).join(" "),
+  ]
   if @day.has('?') {
     sentences.push("The day could be {worn.number_choices(@days())}")
   }

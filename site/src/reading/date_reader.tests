@@ -77,12 +77,13 @@ test "nothing is read from a date that says more than is understood" {
 
 test "the meaning spells out what's worn, and what's assumed" {
   expect read_date("zm. 3.V.1912")?.meaning == "3 May 1912."
+  expect read_date("1912 r.")?.meaning == "Any day in 1912."
   expect read_date("?3.?I.18?2")?.meaning
     == "?3 ?I 18?2. The day could be 3, 13 or 23. "
       + "The month could be February, June or November. "
       + "The year could be any of 10 from 1802 to 1892."
   expect read_date("?912")?.meaning
-    == "?912. The year could be 1912. Only years from 1000 to 2099 are considered."
+    == "Any day in ?912. The year could be 1912. Only years from 1000 to 2099 are considered."
 }
 
 type RecentDay = Int where 600_000 <= it <= 740_000

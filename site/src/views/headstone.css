@@ -55,6 +55,9 @@ textarea::placeholder { color: #b9bdb6; font-style: italic; }
 
 .piece { position: relative; }
 
+/* This gives a space the same box as a word, so that their underlines meet. */
+.space { display: inline-block; }
+
 .underlines {
   position: absolute;
   inset: calc(50% + 0.62rem) 0 auto;

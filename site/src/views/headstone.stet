@@ -55,7 +55,9 @@ view Lettering(piece: Piece) {
       {piece.text}<Underlines piece={piece}/>
     </WordButton>
   } else {
-    <span class="piece" class.selected={@is_selected}>{piece.text}<Underlines piece={piece}/></span>
+    <span class="piece" class.space={not piece.text.has('\n')} class.selected={@is_selected}>
+      {piece.text}<Underlines piece={piece}/>
+    </span>
   }
 }
 

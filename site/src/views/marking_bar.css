@@ -2,7 +2,7 @@
 
 .prompt { display: flex; align-items: center; gap: 0.6rem; height: 2.25rem; margin: 0; font-size: 0.875rem; line-height: 1.2; }
 .prompt q { overflow: hidden; text-overflow: ellipsis; white-space: nowrap; font-weight: 700; line-height: 2; }
-.prompt button { margin-inline-start: auto; flex: none; }
+.prompt :global(button) { margin-inline-start: auto; flex: none; }
 
 .targets, .kinds { display: flex; flex-wrap: wrap; gap: 0.3rem; }
 .kinds button { flex: auto; }

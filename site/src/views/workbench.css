@@ -3,7 +3,9 @@
 .stone { display: flex; flex-direction: column; background: var(--ground); }
 .toolbar { display: flex; align-items: center; gap: 0.25rem; padding: 0.6rem 0.75rem; }
 .toolbar input { flex: 1; min-width: 0; }
-.toolbar button { flex: none; }
+.toolbar :global(button) { flex: none; }
+.toolbar [aria-pressed] { background: var(--card); }
+.toolbar [aria-pressed="true"] { background: var(--primary); color: var(--primary-foreground); }
 .plot { flex: 1; padding: 0.25rem 0.75rem 0.75rem; }
 .people { display: grid; gap: 0.75rem; align-content: start; padding: 1rem; outline: none; }
 
