@@ -11,3 +11,5 @@
 h1 { margin: 0; padding-left: 1.9rem; font-size: 1.2rem; line-height: 1.6rem; background: url(/icon.svg) 0 50% / 1.5rem no-repeat; }
 
 .tools { display: flex; gap: 0.25rem; margin-inline-start: auto; }
+.bar :global([role="tablist"]) { border: 0; box-shadow: none; }
+.screen { margin: 0; padding: 0; }

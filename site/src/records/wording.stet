@@ -57,6 +57,15 @@ pub fn range_text(days: DaySet) -> Text {
   }
 }
 
+// A range for the index, which has no room to list what's in it.
+pub fn summary(days: DaySet) -> Text {
+  match days.spans.size {
+    0 => "No date fits"
+    1 => range_text(days)
+    else => "{range_text(days)}, with gaps"
+  }
+}
+
 // The youngest and the oldest that someone with these dates could have been, in full years.
 pub fn age_text(births: Span, deaths: Span) -> Text {
   least = max(0, full_years(births.last, deaths.first))

@@ -49,7 +49,8 @@ task choose_mode {
 pub fn open(id: Str) { @last_opened.set(id) }
 
 pub fn start_new_stone() {
-  untouched = cemetery.stones.last_where(it => it.stone == Stone { number: it.stone.number })
+  untouched: read Listed? =
+    cemetery.stones.last_where(it => it.stone == Stone { number: it.stone.number })
   open(untouched?.id else cemetery.add(Stone {}))
   set_transcribing(true)
 }

@@ -1,0 +1,45 @@
+import test_tabs { BrowserTab, css, in_row, open_tab, wait }
+
+with test_tabs
+
+fn open_index() -> BrowserTab {
+  tab = open_tab("/")
+  tab.click("Index")
+  tab
+}
+
+fn names_found(tab: BrowserTab, field: Str, typed: Str) -> List<Text> {
+  tab.type(field, typed)
+  wait(1s)
+  tab.texts(css("td .carved"))
+}
+
+test "a family is found by any form of its name, with or without Polish letters" {
+  tab = open_index()
+  expect names_found(tab, "Search names", "lecka") == ["JAN ŁĘCCY", "ZOFIA ŁĘCCY z Wróblów"]
+  expect names_found(tab, "Search names", "Wróblowa")
+    == ["Helenka Wróblówna", "Józef Wróbel", "ZOFIA ŁĘCCY z Wróblów"]
+  expect names_found(tab, "Search names", "Nowak").is_empty()
+}
+
+test "a year finds those who could have died in it, and those whose clues can't say" {
+  tab = open_index()
+  expect names_found(tab, "Could have died in", "1894")
+    == ["(No name marked)", "Helenka Wróblówna", "Józef Wróbel"]
+  expect tab.texts(css("tr:has(.carved)")) == [
+    "(No name marked) Unknown Unknown Example: one to try",
+    "Helenka Wróblówna 17 Nov 1893 – 13 Dec 1893, with gaps 4 Jan 1894 – 24 Jan 1894, with gaps "
+      + "Died “?4 stycznia 1894” is worn. Example: a mason's slip",
+    "Józef Wróbel No date fits No date fits These can't all be true: Born “19.III.1831”, "
+      + "Died “2.XI.1893”, Age “przeżywszy lat 72”. Example: a mason's slip",
+  ]
+}
+
+test "an entry opens its stone, and the marking keys do nothing in the index" {
+  tab = open_index()
+  tab.click(in_row("Józef Wróbel", "Example: a mason's slip"))
+  tab.click("Index")
+  tab.press("p")
+  tab.click("Stones")
+  expect tab.texts(css(".person h2")) == ["Józef Wróbel", "Helenka Wróblówna"]
+}
