@@ -1,10 +1,12 @@
 import icons { Icon }
 import widgets/dialog
 import widgets/tabs
+import widgets/toasts
 import widgets/tooltips
 import ./state/cemetery
 import ./state/commands
 import ./state/desk
+import ./views/file_buttons { FileButtons }
 import ./views/help { Help }
 import ./views/index_table { IndexTable }
 import ./views/workbench { Workbench }
@@ -36,6 +38,7 @@ view Page() {
         view label(item) { {item.label} }
       </tabs.Tabs>
       <div class="tools">
+        <FileButtons/>
         <button class="ghost" on.click={@shows_help = true}>
           <Icon name={icons.circle_question_mark}/>"Help"
         </button>
@@ -52,6 +55,7 @@ view Page() {
     </main>
     if @shows_help { <Help on.close={@shows_help = false}/> }
     <dialog.ConfirmDialog/>
+    <toasts.ToastList/>
     <tooltips.Tooltips/>
   </div>
 }

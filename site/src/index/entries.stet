@@ -1,4 +1,5 @@
 // The index: everyone in the cemetery, filed under each family that they belong to.
+import text_search
 import unicode
 import ../dates/calendar { day_of }
 import ../dates/day_set { DaySet, Span }
@@ -9,7 +10,7 @@ import ../records/stone { Kind, Listed }
 pub data Filing { family: Text, is_by_maiden_name: Bool = false, search_forms: List<Text> = [] }
 pub data Entry { filing: Filing, person: Person, stone_id: Text, place: Text, inscription: Text }
 
-pub const no_family = "(No surname)"
+const no_family = "(No surname)"
 
 pub fn entries_of(stones: [Listed]) -> List<Entry> {
   families =
@@ -79,6 +80,11 @@ pub fn Entry.carved_name(self) -> Text {
     .map(kind => @carved(kind))
     .filter(name => not name.is_empty())
   if names.is_empty() { "(No name marked)" } else { names.join(" ") }
+}
+
+// The names without Polish letters, for someone who searches from a foreign keyboard.
+pub fn Entry.search_terms(self) -> Text {
+  text_search.fold("{@person.name(:given_name)} {@filing.search_forms.join(" ")}".trim())
 }
 
 // What a reader should know before relying on this entry.

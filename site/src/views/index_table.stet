@@ -28,7 +28,7 @@ fn row_for(entry: Entry) -> Row {
     stone_id: entry.stone_id,
     family: entry.filing.family,
     name: entry.carved_name(),
-    other_names: "{entry.person.name(:given_name)} {entry.filing.search_forms.join(" ")}",
+    other_names: entry.search_terms(),
     is_by_maiden_name: entry.filing.is_by_maiden_name,
     born: wording.summary(entry.person.lifespan.births),
     died: wording.summary(entry.person.lifespan.deaths),
