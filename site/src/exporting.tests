@@ -1,5 +1,5 @@
 import test_tabs { BrowserTab, css, open_tab }
-import ./steps { add_stone }
+import ./steps { add_stone, ranges }
 
 with test_tabs
 
@@ -28,4 +28,32 @@ test "the web page has each family once, with dates and inscriptions" {
   expect page.contains("Born:</b> 4 May 1841 – 3 May 1842")
     and page.contains("Died:</b> 3 May 1912")
   expect page.contains("> Żak  &lt;b&gt;\n&amp; syn</blockquote>")
+}
+
+fn import_file(tab: BrowserTab, name: Str, text: Str) {
+  tab.add_file(name, "application/json", text.bytes)
+  tab.type(css("input[type=file]"), name)
+}
+
+test "a backup brings another volunteer's stones in once, and overwrites nothing" {
+  tab = open_tab("/")
+  tab.click("Unmark żył lat 70")
+  backup = download(tab, "Backup of stones and marks (JSON)")
+
+  other = open_tab("/", browser: "other")
+  import_file(other, "stones.json", backup)
+  expect other.is_visible("Added 1 stone, and skipped 2 already here.")
+  import_file(other, "again.json", backup)
+  expect other.count(css(".stones strong")) == 4
+  expect ranges(other)[0] == "4 May 1841 – 3 May 1842"
+  other.click("Index")
+  expect other.count(css("tr", showing: "3 May 1912 or earlier")) == 1
+}
+
+test "a file that isn't a sound backup changes nothing" {
+  tab = open_tab("/")
+  backup = download(tab, "Backup of stones and marks (JSON)")
+  import_file(tab, "bad.json", backup.replace(`"person":1`, `"person":7`))
+  expect tab.is_visible("bad.json couldn't be read as a backup. Nothing was changed.")
+  expect tab.count(css(".stones strong")) == 3
 }

@@ -15,6 +15,8 @@ pub live is_loading = @store.is_loading
 pub live stones =
   @store.all.map((id, stone) => Listed { id, stone }).sorted_by(it => (it.stone.number, it.id[..]))
 
+pub live next_number = (@stones.last()?.stone.number else 0).saturating_add(1)
+
 task add_examples {
   await until not @store.is_loading
   if @has_visited.value or @store.is_unavailable { return }
@@ -25,10 +27,10 @@ task add_examples {
 
 pub fn save(id: Str, stone: Stone) { @store.set(id, stone) }
 
-// Puts a stone at the end of the list, and returns its id.
+// Returns the id that the stone is saved under.
 pub fn add(stone: Stone) -> Text {
   id = page.uuid()
-  save(id, Stone { ..stone, number: (@stones.last()?.stone.number else 0) + 1 })
+  save(id, stone)
   id
 }
 

@@ -51,7 +51,7 @@ pub fn open(id: Str) { @last_opened.set(id) }
 pub fn start_new_stone() {
   untouched: read Listed? =
     cemetery.stones.last_where(it => it.stone == Stone { number: it.stone.number })
-  open(untouched?.id else cemetery.add(Stone {}))
+  open(untouched?.id else cemetery.add(Stone { number: cemetery.next_number }))
   set_transcribing(true)
 }
 

@@ -4,6 +4,7 @@ import widgets/toasts
 import ../index/booklet
 import ../index/entries { entries_of }
 import ../index/spreadsheet
+import ../records/backup { Backup, read_backup, write_backup }
 import ./cemetery
 
 pub fn download_csv() {
@@ -21,4 +22,28 @@ pub fn download_csv() {
 
 pub fn download_booklet() {
   Files.download(File([booklet.as_html(entries_of(cemetery.stones))], "cemetery-index.html"))
+}
+
+pub fn download_backup() {
+  text = write_backup(Backup { stones: cemetery.stones.map(listed => listed.stone) })
+  Files.download(File([text], "cemetery-stones.json"))
+}
+
+pub action import_backup(file: File) {
+  queue if running
+
+  text = await Files.read_text(file)
+  found = read_backup(text else "") else {
+    toasts.show(
+      "{Files.name(file)} couldn't be read as a backup. Nothing was changed.",
+      kind: :error,
+    )
+    return
+  }
+
+  added = found.new_stones(cemetery.stones.map(listed => listed.stone))
+  for stone in added { _ = cemetery.add(stone) }
+  toasts.show(
+    "Added {added.size.with_noun("stone", "stones")}, and skipped {found.stones.size - added.size} already here."
+  )
 }
