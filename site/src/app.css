@@ -13,3 +13,9 @@ h1 { margin: 0; padding-left: 1.9rem; font-size: 1.2rem; line-height: 1.6rem; ba
 .tools { display: flex; gap: 0.25rem; margin-inline-start: auto; }
 .bar :global([role="tablist"]) { border: 0; box-shadow: none; }
 .screen { margin: 0; padding: 0; }
+
+@media (max-width: 30rem) {
+  .bar { column-gap: 0.5rem; }
+  .tools :global(button) { padding-inline: 0.5rem; }
+  .tools :global(svg) { display: none; }
+}

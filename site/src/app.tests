@@ -1,4 +1,5 @@
 import test_tabs { BrowserTab, css, open_tab }
+import ./steps { word }
 
 with test_tabs
 
@@ -49,4 +50,21 @@ test "the timeline draws each possible birth and death at its year" {
   tab.click("Unmark żył lat 70")
   expect drawn_years(tab, ".lane .birth") == List.filled_by(10, decade => 1806 + 10 * decade)
   expect drawn_years(tab, ".person-0 .open-ended") == [1800]
+}
+
+test "every screen fits a phone, where two taps select a phrase" {
+  tab = open_tab("/")
+  tab.resize(360, 800)
+  tab.tap(word("3"))
+  tab.tap(word("1912"))
+  expect tab.texts(css(".prompt q")) == ["3 maja 1912"]
+  for button in ["Example: a mason's slip", "Edit text", "Index", "Help"] {
+    tab.click(button)
+    expect not tab.overflows_horizontally(css("html"))
+  }
+}
+
+test "clicking and typing at random breaks nothing" {
+  set_time_limit(120s)
+  open_tab("/").run_random_steps(120)
 }

@@ -20,6 +20,7 @@ pub view Help(on.close) {
       <li>"Click a word. For a phrase, drag across it, or click its first and last words."</li>
       <li>"Choose whose words they are, and then what they are."</li>
     </ol>
+    <p>"Your work is saved only in this browser, so export a backup now and then."</p>
     <h3>"How words are read"</h3>
     <dl class="readings">
       for (carved, meaning) in readings key carved {

@@ -76,9 +76,9 @@ view ContradictionBox(contradiction: Contradiction) {
       }
     </ul>
     <small>
-      "Check them against the stone. If the mason slipped, set a clue aside with its "
+      "Check them against the stone. If the mason slipped, set one aside with "
       <Icon name={icons.glasses}/>
-      " button."
+      "."
     </small>
   </section>
 }
