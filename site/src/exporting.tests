@@ -1,5 +1,5 @@
 import test_tabs { BrowserTab, css, open_tab }
-import ./steps { add_stone, ranges }
+import ./steps { add_stone, import_file, ranges }
 
 with test_tabs
 
@@ -28,11 +28,6 @@ test "the web page has each family once, with dates and inscriptions" {
   expect page.contains("Born:</b> 4 May 1841 – 3 May 1842")
     and page.contains("Died:</b> 3 May 1912")
   expect page.contains("> Żak  &lt;b&gt;\n&amp; syn</blockquote>")
-}
-
-fn import_file(tab: BrowserTab, name: Str, text: Str) {
-  tab.add_file(name, "application/json", text.bytes)
-  tab.type(css("input[type=file]"), name)
 }
 
 test "a backup brings another volunteer's stones in once, and overwrites nothing" {

@@ -24,3 +24,8 @@ pub fn add_stone(tab: BrowserTab, inscription: Str) {
   tab.paste("Inscription", inscription)
   tab.click("Mark the names and dates")
 }
+
+pub fn import_file(tab: BrowserTab, name: Str, text: Str) {
+  tab.add_file(name, "application/json", text.bytes)
+  tab.type(css("input[type=file]"), name)
+}
