@@ -71,6 +71,8 @@ test "nothing is read from a date that says more than is understood" {
     "3012",
     "Jan",
     "3.05",
+    "3 V 19..",
+    "3 V 19--",
   )
   expect read_date(text) is none
 }

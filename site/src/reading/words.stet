@@ -30,7 +30,8 @@ const plain_signs = [".", ",", ":", ";", "/", "-", "–", "—", "*", "+", "†"
 
 // The words of a date or an age, in lower case and without accents. "1912r." gives "1912" and "r".
 pub fn terms_of(text: Str) -> List<Text> {
-  words_of(text)
+  // A row of dots or dashes is a gap, as in "3 V 19..", and mustn't pass for a separator.
+  words_of(text.replace("..", "…").replace("--", "…"))
     .filter(word => not plain_signs.has(word.text))
     .flat_map(word => split_after_number(text_search.fold(word.text)))
 }
