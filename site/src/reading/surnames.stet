@@ -37,6 +37,9 @@ pub fn Families.search_forms(self, name: Str) -> List<Text> {
   if ski_stem(base) is some(stem) { return ["{stem}ki", "{stem}ka", "{stem}cy"] }
   if without_ending(base, "y i") is some(stem) { return [base, "{stem}a"] }
   stem = stem_of(base)
+
+  // A name in -a may be an adjective such as Cicha, or a noun such as Zaręba.
+  if base.ends_with("a") { return [base, "{stem}y", "{stem}ina", "{stem}owa"] }
   [base, "{stem}owa", "{stem}ówna", "{stem}owie"]
 }
 

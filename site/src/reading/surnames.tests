@@ -41,8 +41,9 @@ test "a letter typed with a separate accent is the same letter" {
 
 test "a double name has two families" { expect surnames_in("z domu Łęcka-Żak") == ["łęcka", "żak"] }
 
-test "a man can be found by his wife's form of the name" {
+test "a husband and a wife can each be found by the other's form of the name" {
   expect Families(["wróbel"]).search_forms("wróbel").has("wróblowa")
+  expect Families(["cicha"]).search_forms("cicha").has("cichy")
 }
 
 test "any text can be filed" (text: Text) {
