@@ -45,6 +45,11 @@ view Page() {
       </div>
     </header>
     <main>
+      if cemetery.is_incomplete {
+        <p class="alert warning" role="alert">
+          "Some saved stones couldn't be read, so they aren't shown or exported."
+        </p>
+      }
       <tabs.Panel id="screens" class="screen">
         match @screen {
           _ if cemetery.is_loading => {}

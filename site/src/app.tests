@@ -68,3 +68,11 @@ test "clicking and typing at random breaks nothing" {
   set_time_limit(120s)
   open_tab("/").run_random_steps(120)
 }
+
+test "a damaged stone is reported, and the rest still show" {
+  tab = open_tab("/")
+  tab.store_file("stones/example-1", "not a stone".bytes)
+  tab.reload()
+  expect tab.is_visible("Some saved stones couldn't be read, so they aren't shown or exported.")
+  expect tab.count(css(".stones strong")) == 2
+}

@@ -11,6 +11,7 @@ live store = storage.records<Stone>("stones")
 live has_visited = storage.slot("has-visited", false)
 
 pub live is_loading = @store.is_loading
+pub live is_incomplete = @store.is_unavailable or not @store.unreadable.is_empty()
 
 pub live stones =
   @store.all.map((id, stone) => Listed { id, stone }).sorted_by(it => (it.stone.number, it.id[..]))
