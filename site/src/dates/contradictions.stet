@@ -22,11 +22,16 @@ pub fn contradictions(evidence: [Evidence]) -> List<List<Evidence>> {
   // Clues that could all be true are never accused.
   claim every group in result { is_impossible(group) }
 
+  // Nobody is left without dates and without a reason.
+  claim if not evidence.is_empty() { result.is_empty() == not leaves_no_date(evidence) }
+
   var groups = List<List<Evidence>>()
   if not leaves_no_date(evidence) { return groups }
 
   // Which group is left depends on which clues are dropped first, so each gets to go first.
   for start in 0..evidence.size {
+    invariant groups.is_empty() == (start == 0)
+
     group = without_bystanders(evidence, evidence[start..] + evidence[..start])
     if not groups.has(group) { groups.push(group) }
   }

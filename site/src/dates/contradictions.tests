@@ -37,3 +37,23 @@ test "separate and overlapping contradictions are each reported" {
 test "a date that the calendar lacks stands alone" {
   expect groups([lived(70), :died(DaySet.of([]))]) == ["1"]
 }
+
+type Few = u16 where it <= 3
+type Sketch = birth(Few) | death(Few) | age(Few)
+
+test "a group agrees as soon as any one of its clues is dropped" (sketches: [Sketch; 5]) {
+  evidence = List.filled_by(5, mark_id => Evidence { mark_id, clue: clue_for(sketches[mark_id]) })
+  for group in contradictions(evidence) {
+    for piece in group {
+      expect not leaves_no_date(group.filter(other => other != piece))
+    }
+  }
+}
+
+fn clue_for(sketch: Sketch) -> Clue {
+  match sketch {
+    :birth(offset) => :born(year(1900 + offset))
+    :death(offset) => :died(year(1902 + offset))
+    :age(years) => lived(years)
+  }
+}
