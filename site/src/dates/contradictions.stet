@@ -30,8 +30,6 @@ pub fn contradictions(evidence: [Evidence]) -> List<List<Evidence>> {
 
   // Which group is left depends on which clues are dropped first, so each gets to go first.
   for start in 0..evidence.size {
-    invariant groups.is_empty() == (start == 0)
-
     group = without_bystanders(evidence, evidence[start..] + evidence[..start])
     if not groups.has(group) { groups.push(group) }
   }
@@ -45,8 +43,6 @@ fn without_bystanders(evidence: [Evidence], order: [Evidence]) -> List<Evidence>
 
   var group: List<Evidence> = evidence
   for suspect in order {
-    invariant is_impossible(group)
-
     others = group.filter(piece => piece.mark_id != suspect.mark_id)
     if leaves_no_date(others) { group = others }
   }

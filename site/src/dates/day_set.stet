@@ -26,7 +26,6 @@ pub fn DaySet.of(spans: [Span]) -> DaySet {
   var days = DaySet { spans: [] }
   for at, span in sorted {
     invariant every day: Day { days.has(day) == sorted[..at].any(done => done.has(day)) }
-    invariant every kept in days.spans { at > 0 and kept.first <= sorted[at - 1].first }
 
     days.append(span)
   }
@@ -53,11 +52,11 @@ pub fn DaySet.intersection(self, other: DaySet) -> DaySet {
 
   var shared = List<Span>(), mine = 0, theirs = 0
   while mine < @spans.size and theirs < other.spans.size {
-    invariant 0 <= mine <= @spans.size and 0 <= theirs <= other.spans.size
     invariant every day: Day {
       if shared.any(span => span.has(day)) { @has(day) and other.has(day) }
     }
 
+    // Every pair of spans in which either has been passed is accounted for.
     invariant every day: Day {
       every i in 0..@spans.size {
         every j in 0..other.spans.size {

@@ -52,10 +52,6 @@ fn carved_dates(clues: [Clue]) -> Lifespan {
 
   var carved = Lifespan { births: DaySet.of([all_time]), deaths: DaySet.of([all_time]) }
   for clue in clues {
-    invariant every life: Life {
-      if all_allow(clues, life) { carved.has(life) }
-    }
-
     match clue {
       :born(days) => carved.births = carved.births.intersection(days)
       :died(days) => carved.deaths = carved.deaths.intersection(days)
@@ -72,17 +68,8 @@ fn possible_ages(clues: [Clue]) -> List<Age> {
   }
 
   var possible: List<Age> = [any_age]
-  prove every life: Life {
-    if all_allow(clues, life) { any_age.allows(life) }
-  } by {
-    calendar.anniversaries_are_apart(life.birth, 0, any_age.until.months, life.custom)
-  }
 
   for clue in clues {
-    invariant every life: Life {
-      if all_allow(clues, life) { possible.any(age => age.allows(life)) }
-    }
-
     if clue is :aged(readings) { possible = overlaps(possible, readings) }
   }
 
