@@ -1,5 +1,5 @@
 import test_tabs { BrowserTab, css, open_tab }
-import ./steps { word }
+import ./steps { add_stone, mark, word }
 
 with test_tabs
 
@@ -15,6 +15,7 @@ test "each person's words are underlined in their color" {
   tab = open_tab("/")
   underlined = tab.texts(css(".piece:has(.person-0)")).filter(text => not text.is_empty())
   expect underlined.join(" ") == "JAN 3 maja 1912 żył lat 70 ŁĘCCY"
+  expect tab.texts(css(".piece:has([data-label=age])")) == ["żył", "w"]
 }
 
 test "contradictory clues are shown together, and don't affect anyone else" {
@@ -22,6 +23,7 @@ test "contradictory clues are shown together, and don't affect anyone else" {
   tab.click("Example: a mason's slip")
   expect tab.texts(css(".contradiction .carved"))
     == ["19.III.1831", "2.XI.1893", "przeżywszy lat 72"]
+  expect tab.texts(css(".contradiction li small"))[2] == "The dates give an age of 62."
   expect tab.texts(css(".range")) == ["17 Nov 1893 – 13 Dec 1893", "4 Jan 1894 – 24 Jan 1894"]
 }
 
@@ -50,6 +52,20 @@ test "the timeline draws each possible birth and death at its year" {
   tab.click("Unmark żył lat 70")
   expect drawn_years(tab, ".lane .birth") == List.filled_by(10, decade => 1806 + 10 * decade)
   expect drawn_years(tab, ".person-0 .open-ended") == [1800]
+}
+
+test "a bar on the timeline is as long as its range" {
+  tab = open_tab("/")
+  add_stone(tab, "187?")
+  mark(tab, "187?", "187?", "Born")
+  tab.click("Edit text")
+  tab.paste("Inscription", " 1899 ")
+  tab.click("Edit text")
+  mark(tab, "1899", "1899", "Died")
+  expect tab.texts(css(".axis span")) == ["1870", "1880", "1890", "1900"]
+  year = tab.bounding_box(css(".axis")).width / 30.0
+  expect (tab.bounding_box(css(".lane .birth")).width / year).round() == 10.0
+  expect (tab.bounding_box(css(".lane .death")).width / year).round() == 1.0
 }
 
 test "every screen fits a phone, where two taps select a phrase" {

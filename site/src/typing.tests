@@ -7,8 +7,9 @@ test "a new stone is ready to type on, and a half-typed one outlasts a reload" {
   tab = open_tab("/")
   tab.double_click("New stone")
   expect tab.is_focused("Inscription") and tab.is_disabled("Mark the names and dates")
-  tab.type("Inscription", "Żaneta  zm. 19")
+  tab.type("Inscription", "Żan")
   tab.type("Where the stone is", "B-3-12")
+  tab.type("Inscription", "Żaneta  zm. 19")
   tab.reload()
   expect tab.texts(css(".stones strong"))[3..] == ["B-3-12"]
   tab.click("Edit text")
