@@ -89,10 +89,12 @@ pub fn Entry.search_terms(self) -> Text {
 
 // What a reader should know before relying on this entry.
 pub fn Entry.notes(self) -> List<Text> {
-  contradictions = @person.contradictions.map(
-    contradiction => "{contradiction.title()}: {contradiction.parties.map(party => quoted(party.finding)).join(", ")}."
-  )
-  contradictions + @person.findings.filter_map(note_on)
+  @person.contradictions.map(side_by_side) + @person.findings.filter_map(note_on)
+}
+
+fn side_by_side(contradiction: people.Contradiction) -> Text {
+  clues = contradiction.parties.map(party => quoted(party.finding))
+  "{contradiction.title()}: {clues.join(", ")}."
 }
 
 fn note_on(finding: Finding) -> Text? {

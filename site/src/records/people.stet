@@ -92,7 +92,10 @@ fn hint_for(piece: Evidence, group: [Evidence]) -> Text? {
   match piece.clue {
     :born(_) => "The others give {wording.range_text(others.births)}."
     :died(_) => "The others give {wording.range_text(others.deaths)}."
-    :aged(_) if group.count(other => other.clue is :aged(_)) == 1 => "The dates give an age of {wording.age_text(try others.births.range(), try others.deaths.range())}."
+    :aged(_) if group.count(other => other.clue is :aged(_)) == 1 => {
+      age = wording.age_text(try others.births.range(), try others.deaths.range())
+      "The dates give an age of {age}."
+    }
     :aged(_) => none
   }
 }

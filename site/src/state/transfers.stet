@@ -42,8 +42,9 @@ pub action import_backup(file: File) {
   }
 
   added = found.new_stones(cemetery.stones.map(listed => listed.stone))
+  skipped = found.stones.size - added.size
   for stone in added { _ = cemetery.add(stone) }
   toasts.show(
-    "Added {added.size.with_noun("stone", "stones")}, and skipped {found.stones.size - added.size} already here."
+    "Added {added.size.with_noun("stone", "stones")}, and skipped {skipped} already here."
   )
 }
