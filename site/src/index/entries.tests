@@ -1,3 +1,4 @@
+import random
 import ../records/examples { examples }
 import ../records/stone { Stone, marked_stone }
 
@@ -48,4 +49,53 @@ test "a blank stone has no entry" { expect index_of([Stone {}]).is_empty() }
 
 test "any stone that could be loaded can be indexed" (stone: Stone) {
   expect index_of([stone]).is_empty() == stone.inscription.is_blank()
+}
+
+fn stones_for(surnames: [Text]) -> List<Stone> {
+  surnames.map(name => marked_stone(name, [(0, :surname, name)]))
+}
+
+// Each family's heading, and the surnames under it as they're carved.
+fn families_on(stones: [Stone]) -> List<Text> {
+  var families = Map<Text, List<Text>>()
+  for entry in index_of(stones) {
+    families.get_or_insert(entry.filing.family, []).push(entry.carved(:surname))
+  }
+
+  families.map((heading, names) => "{heading}: {names.sorted().join(", ")}")
+}
+
+// The same for a cemetery with one stone for each surname, entered in an order that the seed picks.
+fn families_of(surnames: List<Text>, seed: u64) -> List<Text> {
+  var stones = stones_for(surnames), shuffler = random.new(seed)
+  shuffler.shuffle(edit stones)
+  families_on(stones)
+}
+
+test "a dedication in -owi is filed with its family" (seed: u64) {
+  expect families_of(["Nowak", "Nowakowa", "Nowakowej", "Nowakówna", "Nowakowi"], seed)
+    == ["Nowak: Nowak, Nowakowa, Nowakowej, Nowakowi, Nowakówna"]
+}
+
+test "a genitive in -a is alone until it's given a reading" (seed: u64) {
+  surnames: List<Text> = ["Wróbla", "Wróbel", "Wróblowa", "Wróblówna", "Wróblowi"]
+  expect families_of(surnames, seed)
+    == ["Wróbel: Wróbel, Wróblowa, Wróblowi, Wróblówna", "Wróbla: Wróbla"]
+
+  var stones = stones_for(surnames)
+  stones[0].interpret(stones[0].marks[0], "Wróbel", false)
+  expect families_on(stones) == ["Wróbel: Wróbel, Wróbla, Wróblowa, Wróblowi, Wróblówna"]
+}
+
+test "a name in -a and its genitive are one family, which keeps its wives" (seed: u64) {
+  expect families_of(["Zaręba", "Zarębina", "z Zarębów", "Zaręby"], seed)
+    == ["Zaręby / Zaręba: Zaręba, Zarębina, Zaręby, z Zarębów"]
+  expect families_of(["Duda", "Dudowa", "Dudy"], seed) == ["Dudy / Duda: Duda, Dudowa, Dudy"]
+}
+
+test "an adjective's two forms are one family, and lookalikes stay apart" (seed: u64) {
+  expect families_of(["Cichy", "Cicha"], seed) == ["Cichy / Cicha: Cicha, Cichy"]
+  expect families_of(["Borowy", "Borowa", "Bor"], seed)
+    == ["Bor: Bor", "Borowy / Borowa: Borowa, Borowy"]
+  expect families_of(["Wilek", "Wilk", "Wilkowa"], seed) == ["Wilek: Wilek", "Wilk: Wilk, Wilkowa"]
 }
