@@ -1,3 +1,5 @@
+import random
+
 // The different headings that these surnames get, in a cemetery that has no others.
 fn headings(carved: Str) -> List<Text> {
   names = surnames_in(carved)
@@ -48,4 +50,69 @@ test "a husband and a wife can each be found by the other's form of the name" {
 
 test "any text can be filed" (text: Text) {
   expect headings(text).all(heading => not heading.is_empty())
+}
+
+// A surname of each kind, written out from Polish grammar and not from the rules for filing. After
+// it come the forms that belong under its heading, and then genitives and datives that needn't be.
+const declensions = [
+  ("nowak", "nowakowa nowakowej nowakowie nowakowi nowakówna nowakówny", "nowaka nowakównie"),
+  ("mazur", "mazurowa mazurowna mazurowny mazurowi mazurów", "mazura mazurom"),
+  ("wróbel", "wróblowa wróblowej wróblówna wróblówny wróblowi wróblów", "wróbla"),
+  ("dudek", "dudkowa dudkowej dudkówna dudkowi dudków", "dudka"),
+  ("piasek", "piaskowa piaskówna piaskowi", "piaska"),
+  ("kubiś", "kubisiowa kubisiówna kubisiowi", "kubisia"),
+  ("kozioł", "kozłowa koziołowa kozłówna kozłowi koziołowi", "kozła kozioła"),
+  ("kwiecień", "kwietniowa kwiecieniowa kwietniowi kwiecieniowi", "kwietnia kwiecienia"),
+  ("iwanow", "iwanowa iwanowej iwanowówna iwanowowi", "iwanowom"),
+  ("zaręba", "zaręby zarębina zarębiny zarębinej zarębianka zarębianki zarębów", "zarębie"),
+  ("duda", "dudy dudowa dudowej dudówna dudówny dudowie", "dudzie"),
+  ("sójka", "sójki sójkowa sójkówna", "sójce"),
+  ("kania", "kaniowa kaniówna kaniów", "kani"),
+  ("laska", "laski laskowa laskówna", "lasce"),
+  ("kalina", "kaliny kalinowa kalinówna", "kalinie"),
+  ("sowa", "sowy sowina sowiny sowianka sowianki", "sowie"),
+  ("fredro", "fredrowa fredrówna fredrów fredrowi", "fredry fredra fredrze"),
+  ("cichy", "cicha cichej cichego cichych", "cichemu cichym"),
+  ("borowy", "borowa borowej borowego borowych", "borowemu"),
+  ("cudowny", "cudowna cudownej cudownego", "cudownemu"),
+  ("kowalski", "kowalska kowalskiej kowalskiego kowalskiemu kowalscy kowalskich", ""),
+]
+
+// Each form is on some stone, or isn't, as the seed has it.
+fn some_of(forms: Str, seed: u64) -> List<Text> {
+  var coin = random.new(seed), marked = List<Text>()
+  for form in forms.words() {
+    if coin.below(2) == 0 { marked.push(form) }
+  }
+
+  marked
+}
+
+test "marking another form of a surname never separates those who were together" (seed: u64) {
+  for (surname, relatives, others) in declensions {
+    marked = some_of("{surname} {relatives} {others}", seed)
+    before = Families(marked)
+    for added in "{relatives} {others}".words() {
+      after = Families(marked + [added])
+      var new_headings = Map<Text, Text>()
+      for name in marked {
+        with_the_rest = new_headings.get_or_insert(before.heading(name), after.heading(name))
+        expect "{name}, after {added}: {after.heading(name)}"
+          == "{name}, after {added}: {with_the_rest}"
+      }
+    }
+  }
+}
+
+test "a heading shows its surname and keeps the relatives, whatever else is marked" (seed: u64) {
+  marked = declensions.flat_map(
+    ((surname, relatives, others)) => some_of("{relatives} {others}", seed) + [surname]
+  )
+  (families, backward) = (Families(marked), Families(marked.reversed()))
+  expect marked.all(name => families.heading(name) == backward.heading(name))
+  for (surname, relatives, _) in declensions {
+    heading = families.heading(surname)
+    expect unicode.lower(heading).words().list().has(surname)
+    expect some_of(relatives, seed).filter(name => families.heading(name) != heading) == []
+  }
 }
