@@ -1,5 +1,5 @@
 import test_tabs { BrowserTab, css, open_tab }
-import ./steps { add_stone, import_file, ranges }
+import ./steps { add_stone, import_file, mark, ranges }
 
 with test_tabs
 
@@ -28,6 +28,25 @@ test "the web page has each family once, with dates and inscriptions" {
   expect page.contains("Born:</b> 4 May 1841 – 3 May 1842")
     and page.contains("Died:</b> 3 May 1912")
   expect page.contains("> Żak  &lt;b&gt;\n&amp; syn</blockquote>")
+}
+
+test "a dedication is filed with its family, as it's carved, in the index and in both exports" {
+  tab = open_tab("/")
+  for surname in ["Wróblowi", "Zaręby", "Zarębina", "Zaręba"] {
+    add_stone(tab, surname)
+    mark(tab, surname, surname, "Surname")
+  }
+
+  tab.click("Index")
+  expect tab.texts(css("td [aria-expanded]"))
+    == ["(No surname) 1", "Łęcki / Łęcka 2", "Wróbel 4", "Zaręby / Zaręba 3"]
+
+  table = download(tab, "Index as a table (CSV)")
+  expect table.contains("\nWróbel,surname,,Wróblowi,") and table.count("\nZaręby / Zaręba,") == 3
+
+  families = download(tab, "Index as a web page (HTML)").split_text("<h2 lang='pl'>").list()
+  expect families[2].starts_with("Wróbel<") and families[2].contains(">Wróblowi</h3>")
+  expect families[3].starts_with("Zaręby / Zaręba<") and families[3].count("<article>") == 3
 }
 
 test "a backup brings another volunteer's stones in once, and overwrites nothing" {

@@ -14,28 +14,48 @@ pub fn surnames_in(text: Str) -> List<Text> {
 }
 
 // Some endings can only be undone by finding a relative. Zarębina is the wife of a Zaręba, but
-// Kalina is just Kalina. So this holds the surnames of the whole cemetery.
-pub type Families { names: Set<Text>, by_stem: Map<Text, Text> }
+// Kalina is just Kalina. So this holds the surnames of the whole cemetery. `husbands` has them by
+// the `likely_name` that their wives would otherwise be filed under.
+pub type Families { names: Set<Text>, husbands: Map<Text, Text> }
 
 pub fn Families.new(names: [Text]) -> Families {
-  // Sorting settles a tie in the same way whichever stone came first.
-  Families { names: Set.of(names), by_stem: Map.of(names.sorted(), name => (stem_of(name), name)) }
+  // The last one wins, so sorting settles a tie in the same way whichever stone came first.
+  ranked = names.sorted_by(name => (rank_as_husband(name), name[..]))
+  Families {
+    names: Set.of(names),
+    husbands: Map.of(ranked, name => (likely_name(stem_of(name)), name)),
+  }
+}
+
+// A name that may be another's genitive ranks below it: Wróbla below Wróbel, and Kani below Kania.
+fn rank_as_husband(name: Str) -> Int {
+  if name.ends_with("i") { 0 } else if name.ends_with("a") { 1 } else { 2 }
 }
 
 // The heading that a surname is filed under, such as "Kowalski / Kowalska" or "Nowak".
 pub fn Families.heading(self, name: Str) -> Text {
   base = @base_form(name)
-  match ski_stem(base) {
-    some(stem) => "{capitalized(stem)}ki / {capitalized(stem)}ka"
-    none => capitalized(base)
-  }
+  if ski_stem(base) is some(stem) { return "{capitalized(stem)}ki / {capitalized(stem)}ka" }
+  other = @paired_with(base) else return capitalized(base)
+  "{capitalized(base)} / {capitalized(other)}"
+}
+
+// The marked name in -a that's filed under this one. Cichy and Cicha can't be told from Zaręby and
+// Zaręba, where it's the name in -a that people look for.
+fn Families.paired_with(self, base: Str) -> Text? {
+  other = try @relative(base, "y i", "a")
+  if @base_form(other) == base { other } else { none }
 }
 
 // The forms that someone might search for this surname by, whether or not any stone has them.
 pub fn Families.search_forms(self, name: Str) -> List<Text> {
   base = @base_form(name)
   if ski_stem(base) is some(stem) { return ["{stem}ki", "{stem}ka", "{stem}cy"] }
-  if without_ending(base, "y i") is some(stem) { return [base, "{stem}a"] }
+  if without_ending(base, "y i") is some(stem) {
+    if @paired_with(base) is none { return [base, "{stem}a"] }
+    return [base, "{stem}a", "{stem}ina", "{stem}owa"]
+  }
+
   stem = stem_of(base)
 
   // A name in -a may be an adjective such as Cicha, or a noun such as Zaręba.
@@ -43,14 +63,34 @@ pub fn Families.search_forms(self, name: Str) -> List<Text> {
   [base, "{stem}owa", "{stem}ówna", "{stem}owie"]
 }
 
+// A name is filed wherever its relative is, so a name that moves takes its family along.
 fn Families.base_form(self, name: Str) -> Text {
   if ski_stem(name) is some(stem) { return "{stem}ki" }
-  if @relative(name, "a ej ego ych iej iego ich", "y i") is some(adjective) { return adjective }
-  if @relative(name, "ina yna iny yny inej ynej ianka anka", "a") is some(noun) { return noun }
-  stem = without_ending(name, "owa owej ówna ówny ównej owna owie ów") else return name
-  if @names.has(stem) { return stem }
+  if @relative(name, adjective_endings, "y i") is some(adjective) { return @base_form(adjective) }
+  if @relative(name, endings_for_nouns_in_a, "a") is some(noun) { return @base_form(noun) }
+  stem = @family_stem(name) else return name
+  if @husband(stem) is some(husband) { @base_form(husband) } else { likely_name(stem) }
+}
+
+const adjective_endings = "a ej ego ych iej iego ich"
+const endings_for_nouns_in_a = "ina yna iny yny inej ynej ianka anka ianki anki"
+const family_endings = "owa owej owi owie ów ówna ówny ównej"
+
+// What's left of Nowakowa, Nowakówna or Nowakowi without the ending.
+fn Families.family_stem(self, name: Str) -> Text? {
+  if without_ending(name, "{family_endings} owna") is some(stem) { return stem }
+
+  // Nowakowny is Nowakówny without its accent, but Cudowny is a surname. Only relatives can tell.
+  stem = try without_ending(name, "owny")
+  has_family = @husband(stem) is not none or @relative(name, "owny", family_endings) is not none
+  if has_family { stem } else { none }
+}
+
+// The marked surname that a wife's or a daughter's form with this stem was made from.
+fn Families.husband(self, stem: Str) -> Text? {
+  if @names.has(stem) and not stem.ends_with("i") { return stem }
   if @names.has("{stem}ow") { return "{stem}ow" }
-  @by_stem.get(stem) else likely_name(stem)
+  @husbands.get(likely_name(stem))
 }
 
 // A surname in the cemetery that's this one with one of `endings` changed to one of `others`.

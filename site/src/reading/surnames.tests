@@ -28,13 +28,23 @@ test "wives, daughters and couples join the plain name, even if no stone has it"
 test "a name whose stem changes is found through a relative" {
   expect headings("Wróblowa Wróbel Dudkówna Dudek Kozłowa Kozioł") == ["Wróbel", "Dudek", "Kozioł"]
   expect headings("Zarębina Zarębianka z Zarębów Zaręba") == ["Zaręba"]
-  expect headings("Cicha Cichy z Cichych Długa Długi Borowa Borowy") == ["Cichy", "Długi", "Borowy"]
+  expect headings("Cicha Cichy z Cichych Długa Długi Borowa Borowy")
+    == ["Cichy / Cicha", "Długi / Długa", "Borowy / Borowa"]
 }
 
 test "different families stay apart" {
   expect headings("Sowa Kalina Deska Zych") == ["Sowa", "Kalina", "Deska", "Zych"]
   expect headings("Bąk Bak Kowal Kowalski Kowal?ki").size == 5
   expect headings("Wilek Wilkowa Wilk") == ["Wilek", "Wilk"]
+}
+
+test "a wife goes with a name in -a only if no name in a consonant fits" {
+  expect Families(["dudka", "dudek"]).heading("dudkowa") == "Dudek"
+  expect Families(["dudka"]).heading("dudkowa") == "Dudka"
+}
+
+test "a heading only shows a second form that's filed under it" {
+  expect headings("Cichy Kowalsky Kowalska") == ["Cichy", "Kowalsky", "Kowalski / Kowalska"]
 }
 
 test "a letter typed with a separate accent is the same letter" {
@@ -46,6 +56,7 @@ test "a double name has two families" { expect surnames_in("z domu Łęcka-Żak"
 test "a husband and a wife can each be found by the other's form of the name" {
   expect Families(["wróbel"]).search_forms("wróbel").has("wróblowa")
   expect Families(["cicha"]).search_forms("cicha").has("cichy")
+  expect Families(["zaręba", "zaręby"]).search_forms("zaręba").has("zarębina")
 }
 
 test "any text can be filed" (text: Text) {
@@ -96,6 +107,8 @@ test "marking another form of a surname never separates those who were together"
       after = Families(marked + [added])
       var new_headings = Map<Text, Text>()
       for name in marked {
+        // Kozła and Kozioła each keep their own heading, so Kozłowa can't be with both.
+        if [name, added].all(form => form.ends_with("a") and is_among(form, others)) { continue }
         with_the_rest = new_headings.get_or_insert(before.heading(name), after.heading(name))
         expect "{name}, after {added}: {after.heading(name)}"
           == "{name}, after {added}: {with_the_rest}"
