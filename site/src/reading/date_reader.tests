@@ -27,6 +27,30 @@ test "a whole date is read however it's carved" {
   expect spans("9 PAŹDZ. 1901") == ["9.10.1901"]
 }
 
+test "sie is August, in capitals or not, with or without a full stop" {
+  expect spans(each("3 sie. 1912", "3 Sie 1912", "urodził się 3 SIE. 1912")) == ["3.8.1912"]
+  expect spans("15 SIE 1912") == ["15.8.1912"]
+  expect spans(each("sie 1912", "ur. sie. 1912", "urodziła sie sie 1912")) == ["1.8.1912-31.8.1912"]
+}
+
+test "się is never a month, and nor is sie straight after urodził" {
+  start = each("urodził się", "urodził sie", "URODZIŁA SIE", "ur. SIĘ", "ur. sie\u{328}")
+  expect spans("{start} 1850") == ["1.1.1850-31.12.1850"]
+  expect spans("{start} 3 V 1850") == ["3.5.1850"]
+}
+
+test "a worn się isn't taken for August" {
+  expect spans(each("urodził si? 1850", "urodzi? sie 1850", "ur. s?ę 1850", "ur. si? 1850"))
+    == ["1.1.1850-31.12.1850"]
+  expect spans("3 si? 1850") == ["3.8.1850"]
+}
+
+test "a day isn't taken for the month, when the month is missing or passed over" {
+  expect read_date(each("3 się 1912", "3 st. 1912", "3-go 1912", "dnia 3 1912")) is none
+  expect spans(each("3.1912", "zm. 03 r. 1912", "urodził się 3/1912")) == ["1.3.1912-31.3.1912"]
+  expect spans("dnia ?? 1912") == ["1.1.1912-31.12.1912"]
+}
+
 test "a missing part could be anything" {
   expect spans("1912 r.") == ["1.1.1912-31.12.1912"]
   expect spans("w lutym 1912") == ["1.2.1912-29.2.1912"]

@@ -28,6 +28,15 @@ test "an age in years, months and days gives the very day" {
     == "23 Nov 1897"
 }
 
+test "a date in sie. is combined with the other clues as one in August" {
+  expect dates(alone([(:death, "zm. 3 sie. 1912"), (:age, "żył lat 70")]))
+    == ("4 Aug 1841 – 3 Aug 1842", "3 Aug 1912")
+
+  person =
+    alone([(:birth, "urodziła się 3 sie. 1842"), (:death, "3 V 1912"), (:age, "w 70 roku życia")])
+  expect dates(person) == ("3 Aug 1842", "3 May 1912") and person.contradictions.is_empty()
+}
+
 test "an unreadable clue narrows nothing" {
   person = alone([(:death, "1912"), (:age, "około 70 lat")])
   expect person.findings.map(finding => finding.is_unreadable()) == [false, true]
