@@ -1,3 +1,5 @@
+import unicode
+
 fn written(day: Day) -> Text {
   date = calendar.date_of(day)
   "{date.day}.{date.month}.{date.year}"
@@ -122,6 +124,85 @@ test "wearing any digits off a date never loses it" (day: RecentDay, is_worn: [B
   }
 
   expect read_date(carved) is some(reading) and reading.days.has(day)
+}
+
+// These are written out again, so that a slip in the reader's own list would show.
+const carved_months = [
+  "stycznia", "lutego", "marca", "kwietnia", "maja", "czerwca", "lipca", "sierpnia", "września",
+  "października", "listopada", "grudnia",
+]
+
+const openings = [
+  "", "† ", "zm. ", "ur. ", "zmarła dnia ", "urodził się ", "urodziła sie ", "ur. się ",
+]
+
+test "a month's name gives the very day, cut to any length from three letters" {
+  (opening, stop) = (openings[each(0..openings.size)], each("", "."))
+  for at, name in carved_months {
+    for length in 3..=name.char_count() {
+      carved = "{opening}3 {name.first_chars(length)}{stop} 1912"
+      for text in [carved, unicode.upper(carved)] {
+        expect "{text}: {spans(text).join(" ")}" == "{text}: 3.{at + 1}.1912"
+      }
+    }
+  }
+}
+
+fn worn_off(text: Str, is_worn: [Bool]) -> Text {
+  var carved = ""
+  for at, letter in text.char_list() {
+    carved.push_char(if is_worn.get(at) == true { '?' } else { letter })
+  }
+
+  carved
+}
+
+// Ways to carve a date, with its month in full, cut short, worn or left out.
+fn carvings(date: calendar.Date, is_worn: [Bool]) -> List<Text> {
+  (day, year, name) = (date.day, date.year, carved_months[date.month - 1])
+  short = name.first_chars(3)
+  months: List<Text> = [name, short, worn_off(name, is_worn), worn_off(short, is_worn)]
+  months.flat_map(month => [
+    "{day} {month}. {year}",
+    "{day}-go {month} {year} r.",
+    "{month} {year}",
+    "{month} {day}, {year}",
+  ])
+    + [
+      "{day} {name.first_chars(1)}. {year}",
+      "{day} {name.first_chars(2)}. {year}",
+      "{day} się {year}",
+      "{day}-go {year}",
+      "dnia {day} {year}",
+      "{date.month}.{year}",
+      "{day}.{date.month}.{year}",
+      "{year}",
+    ]
+}
+
+type DayOfMonth = Int where 1 <= it <= 28
+
+test "a date's range has the carved day, or else it's unreadable" (
+  day: DayOfMonth,
+  is_worn: [Bool; 6],
+) {
+  reflexive = worn_off("się", is_worn[3..])
+  for month in every_month {
+    carved_day = calendar.day_of(1912, month, day)
+    for opening in [
+      "",
+      "zm. ",
+      "ur. ",
+      "urodziła sie ",
+      "urodził {reflexive} ",
+      "ur. {reflexive} ",
+    ] {
+      losers = carvings(calendar.date_of(carved_day), is_worn[..3])
+        .map(carved => "{opening}{carved}")
+        .filter(text => read_date(text) is some(reading) and not reading.days.has(carved_day))
+      expect losers == []
+    }
+  }
 }
 
 test "no text makes the reader panic" (text: Text) { _ = read_date(text) }
