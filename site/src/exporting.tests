@@ -49,6 +49,16 @@ test "a dedication is filed with its family, as it's carved, in the index and in
   expect families[3].starts_with("Zaręby / Zaręba<") and families[3].count("<article>") == 3
 }
 
+test "a death in sie. is shown and exported as one in August" {
+  tab = open_tab("/")
+  add_stone(tab, "zm. 3 sie. 1912\nżył lat 70")
+  mark(tab, "zm", "1912", "Died")
+  mark(tab, "żył", "70", "Age")
+  expect ranges(tab) == ["4 Aug 1841 – 3 Aug 1842", "3 Aug 1912"]
+  expect download(tab, "Index as a table (CSV)")
+    .contains(",1841-08-04,1842-08-03,1912-08-03,1912-08-03,")
+}
+
 test "a backup brings another volunteer's stones in once, and overwrites nothing" {
   tab = open_tab("/")
   tab.click("Unmark żył lat 70")

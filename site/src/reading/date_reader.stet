@@ -1,8 +1,9 @@
 // Reads a carved date, such as "zm. 3 maja 19?2 r.", into every day that it could be.
+import unicode
 import ../dates/calendar { Day, Month, date_of, first_day, month_in }
 import ../dates/day_set { DaySet, Span }
-import ./months { every_month, month_names, months_for }
-import ./words { is_among, is_number, terms_of }
+import ./months { could_spell, every_month, month_names, months_for }
+import ./words { Word, is_among, is_number }
 import ./worn
 
 pub const earliest_year = 1000
@@ -14,7 +15,7 @@ pub data DateReading { days: DaySet, meaning: Text }
 // These say nothing about which day it was. Any other word, such as "około" (about) or "przed"
 // (before), makes the date unreadable, since passing over it would leave out possible dates.
 const fillers = """
-  ur urodz- zm zmar- um umar- zgin- poleg- d dn dnia dniu w we r rok roku go ego sie
+  ur urodz- zm zmar- um umar- zgin- poleg- d dn dnia dniu w we r rok roku go ego się się?
   natus nata obiit anno die born died on in of the st nd rd th
   """
 
@@ -22,10 +23,50 @@ const fillers = """
 data Parts { day: Text = "", month: Text = "", year: Text = "" }
 
 pub fn read_date(text: Str) -> DateReading? {
-  parts = try parts_of(terms_of(text).filter(term => not is_among(term, fillers)))
+  terms = date_terms(text)
+  parts = try parts_of(terms.filter(term => not is_among(term, fillers)))
+  if parts.day.is_empty() and could_be_the_day(parts.month, terms) { return none }
   (years, months, days) = (parts.years(), parts.months(), parts.days())
   if years.is_empty() or months.is_empty() or days.is_empty() { return none }
   DateReading { days: matching_days(years, months, days), meaning: parts.meaning() }
+}
+
+// Without its tail, the "się" of "urodził się" would be "sie" for August. So it's given as "się",
+// or as "się?" if it's worn.
+fn date_terms(text: Str) -> List<Text> {
+  var terms = List<Text>()
+  for word in words.without_plain_signs(text) {
+    for term in words.terms_in(word) {
+      if is_reflexive(term, word, terms.last() else "") {
+        terms.push(if term.has('?') { "się?" } else { "się" })
+      } else {
+        terms.push(term)
+      }
+    }
+  }
+
+  terms
+}
+
+fn is_reflexive(term: Str, word: Word, before: Str) -> Bool {
+  if not could_spell(term, "sie") { return false }
+  has_tail = unicode.name_key(word.text).ends_with("ę")
+  may_have_lost_tail = term.ends_with("?") and is_among(before, "ur urodz-")
+  has_tail or may_have_lost_tail or could_spell(before.first_bytes(7), "urodzil")
+}
+
+// A worn "się" is here because it may have been the month.
+const words_before_a_day = "d dn dnia dniu die on the się?"
+const words_before_a_year = "r rok roku anno"
+
+// One number before a year is the month, as in "3.1912", unless the words around it suggest a day
+// whose month is missing or was passed over, as in "dnia 3 1912", "3-go 1912" and "3 st. 1912".
+fn could_be_the_day(month: Str, terms: [Text]) -> Bool {
+  if not month.bytes.any(byte => byte.is_digit()) { return false }
+  at = terms.find(month) else panic("the month is one of the terms")
+  next = terms[at + 1]
+  (at > 0 and is_among(terms[at - 1], words_before_a_day))
+    or not (is_full_year(next) or is_among(next, words_before_a_year))
 }
 
 fn is_full_year(term: Str) -> Bool { is_number(term) and term.size == 4 }

@@ -42,7 +42,7 @@ fn could_be_month(term: Str, month: Int) -> Bool {
       and spellings[month - 1].words().any(name => could_spell(term, name.first_bytes(term.size))))
 }
 
-fn could_spell(carved: Str, whole: Str) -> Bool {
+pub fn could_spell(carved: Str, whole: Str) -> Bool {
   if carved.size != whole.size { return false }
   for at, letter in carved.bytes {
     if letter != '?' and letter != whole[at] { return false }

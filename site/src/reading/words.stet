@@ -29,12 +29,15 @@ pub fn words_of(text: Str) -> List<Word> {
 const plain_signs = [".", ",", ":", ";", "/", "-", "–", "—", "*", "+", "†", "✝", "✞"]
 
 // The words of a date or an age, in lower case and without accents. "1912r." gives "1912" and "r".
-pub fn terms_of(text: Str) -> List<Text> {
+pub fn terms_of(text: Str) -> List<Text> { without_plain_signs(text).flat_map(terms_in) }
+
+pub fn without_plain_signs(text: Str) -> List<Word> {
   // A row of dots or dashes is a gap, as in "3 V 19..", and mustn't pass for a separator.
   words_of(text.replace("..", "…").replace("--", "…"))
     .filter(word => not plain_signs.has(word.text))
-    .flat_map(word => split_after_number(text_search.fold(word.text)))
 }
+
+pub fn terms_in(word: Word) -> List<Text> { split_after_number(text_search.fold(word.text)) }
 
 const worn_digits = ascii_set("0123456789?")
 
