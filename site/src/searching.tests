@@ -44,19 +44,18 @@ test "an entry opens its stone, and the marking keys do nothing in the index" {
   expect tab.texts(css(".person h2")) == ["Józef Wróbel", "Helenka Wróblówna"]
 }
 
-fn expect_lined_up(tab: BrowserTab) {
-  // A band is painted beyond its row, as far as the box that scrolls lets it.
-  edges = tab.bounding_boxes(css(".families, .families table, .table-group"))
-    .map(box => (box.x, box.width))
-  expect edges == List.filled(5, edges[0]) and not tab.overflows_horizontally(css(".families"))
-
-  starts =
-    tab.bounding_boxes(css(".table-group button > span:not([class]), td .carved")).map(box => box.x)
-  expect starts == List.filled(9, starts[0])
-}
-
 test "each family's band ends with the table, and its heading starts where the names do" {
   tab = open_index()
-  tab.resize(1280, 800)
-  expect_lined_up(tab)
+  for width in [1280, 1920, 900, 700, 600, 360] {
+    tab.resize(width, 1600)
+
+    // A band is painted beyond its row, as far as the box that scrolls lets it.
+    edges = tab.bounding_boxes(css(".families, .families table, .table-group"))
+      .map(box => (box.x, box.width))
+    expect edges == List.filled(5, edges[0]) and not tab.overflows_horizontally(css(".families"))
+
+    starts = tab.bounding_boxes(css(".table-group button > span:not([class]), td .carved"))
+      .map(box => box.x)
+    expect starts == List.filled(9, starts[0])
+  }
 }
