@@ -46,7 +46,10 @@ test "an entry opens its stone, and the marking keys do nothing in the index" {
 
 test "each family's band ends with the table, and its heading starts where the names do" {
   tab = open_index()
-  for width in [1280, 1920, 900, 700, 600, 360] {
+  is_on_paper = each(false, true)
+  tab.set_printing(is_on_paper)
+  widths: List<Int> = if is_on_paper { [900] } else { [1280, 1920, 900, 700, 600, 360] }
+  for width in widths {
     tab.resize(width, 1600)
 
     // A band is painted beyond its row, as far as the box that scrolls lets it.

@@ -8,6 +8,22 @@ label input { width: 6.5rem; }
 
 .link { text-align: start; }
 
+/* By default the table's box is wider than the table, and a shaded row spreads into that room. */
+.families { margin-inline: 0; padding-inline: 0; }
+.families :global(.table-group > td) { box-shadow: none; }
+
+/* The margin only counts on a phone, where a row is a card and its cells are under the name. */
+.families :global(tr > :first-child) { padding-inline-start: 0.75rem; }
+.families :global(tr > :not(:first-child)) { margin-inline-start: 0.75rem; }
+
+/* A heading starts where the names do, so its arrow goes after it. */
+.families :global(.table-group button) { position: static; margin-inline: -0.375rem; padding-inline: 0.375rem; }
+.families :global(.table-group .table-icon) { order: 1; }
+
+@media print {
+  .families :global(.table-group .table-icon) { display: none; }
+}
+
 @media screen {
   .families { max-height: max(20rem, 100dvh - 11rem); }
 }
