@@ -68,8 +68,13 @@ fn Families.base_form(self, name: Str) -> Text {
   if ski_stem(name) is some(stem) { return "{stem}ki" }
   if @relative(name, adjective_endings, "y i") is some(adjective) { return @base_form(adjective) }
   if @relative(name, endings_for_nouns_in_a, "a") is some(noun) { return @base_form(noun) }
-  stem = @family_stem(name) else return name
-  if @husband(stem) is some(husband) { @base_form(husband) } else { likely_name(stem) }
+  if @family_stem(name) is some(stem) {
+    return if @husband(stem) is some(husband) { @base_form(husband) } else { likely_name(stem) }
+  }
+
+  // Czarna goes to Czarny before Czarni, who mustn't be left behind.
+  has_form_in_a = @relative(name, "i", "a") is not none
+  if has_form_in_a and @relative(name, "i", "y") is some(other) { @base_form(other) } else { name }
 }
 
 const adjective_endings = "a ej ego ych iej iego ich"

@@ -43,6 +43,11 @@ test "a wife goes with a name in -a only if no name in a consonant fits" {
   expect Families(["dudka"]).heading("dudkowa") == "Dudka"
 }
 
+test "a form in -i that's filed with a name in -a stays with it when the form in -y is marked" {
+  expect headings("Czarna Czarni") == ["Czarni / Czarna"]
+  expect headings("Czarna Czarni Czarny") == ["Czarny / Czarna"]
+}
+
 test "a heading only shows a second form that's filed under it" {
   expect headings("Cichy Kowalsky Kowalska") == ["Cichy", "Kowalsky", "Kowalski / Kowalska"]
 }
