@@ -69,7 +69,8 @@ fn Families.base_form(self, name: Str) -> Text {
   if @relative(name, adjective_endings, "y i") is some(adjective) { return @base_form(adjective) }
   if @relative(name, endings_for_nouns_in_a, "a") is some(noun) { return @base_form(noun) }
   if @family_stem(name) is some(stem) {
-    return if @husband(stem) is some(husband) { @base_form(husband) } else { likely_name(stem) }
+    if @husband(stem) is some(husband) { return @base_form(husband) }
+    return if @goes_with_owy(stem) { @base_form("{stem}owy") } else { likely_name(stem) }
   }
 
   // Czarna goes to Czarny before Czarni, who mustn't be left behind.
@@ -96,6 +97,14 @@ fn Families.husband(self, stem: Str) -> Text? {
   if @names.has(stem) and not stem.ends_with("i") { return stem }
   if @names.has("{stem}ow") { return "{stem}ow" }
   @husbands.get(likely_name(stem))
+}
+
+// Dąbrowa passes for the wife of a Dąbr until Dąbrowy is marked, and then Dąbrowie has to move with
+// it. But a dative such as Borowi shows that there really is a Bor, whose family stays with him.
+fn Families.goes_with_owy(self, stem: Str) -> Bool {
+  @names.has("{stem}owy")
+    and (@names.has("{stem}owa") or @names.has("{stem}owej"))
+    and not @names.has("{stem}owi")
 }
 
 // A surname in the cemetery that's this one with one of `endings` changed to one of `others`.

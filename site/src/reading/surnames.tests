@@ -48,6 +48,22 @@ test "a form in -i that's filed with a name in -a stays with it when the form in
   expect headings("Czarna Czarni Czarny") == ["Czarny / Czarna"]
 }
 
+test "a noun in -owa takes its dative along when its genitive is marked" {
+  expect headings("Dąbrowa Dąbrowie Dąbrów Dąbrowina") == ["Dąbr"]
+  expect headings("Dąbrowa Dąbrowie Dąbrów Dąbrowina Dąbrowy") == ["Dąbrowy / Dąbrowa"]
+}
+
+test "a name in -owy doesn't take the family of a man who's marked" {
+  (man, family) = each(("bor", "Bor"), ("bora", "Bora"), ("borowi", "Bor"))
+  families = Families(surnames_in("Borowy Borowa Borowie Borówna {man}"))
+  expect families.heading(each(man, "borowie", "borówna")) == family
+  expect families.heading("borowa") == "Borowy / Borowa"
+}
+
+test "a name in -owy takes nobody from a family that has no form in -owa" {
+  expect headings("Borowy Borowie Borówna") == ["Borowy", "Bor"]
+}
+
 test "a heading only shows a second form that's filed under it" {
   expect headings("Cichy Kowalsky Kowalska") == ["Cichy", "Kowalsky", "Kowalski / Kowalska"]
 }
@@ -87,6 +103,9 @@ const declensions = [
   ("laska", "laski laskowa laskówna", "lasce"),
   ("kalina", "kaliny kalinowa kalinówna", "kalinie"),
   ("sowa", "sowy sowina sowiny sowianka sowianki", "sowie"),
+  ("dąbrowa", "dąbrowy dąbrowina dąbrowianka dąbrowówna dąbrowów", "dąbrowie dąbrów dąbrówna"),
+  ("podkowa", "podkowy podkowina podkowiny podkowianka podkowów", "podkowie podków"),
+  ("głowa", "głowy głowina głowianka głowów", "głowie głów"),
   ("fredro", "fredrowa fredrówna fredrów fredrowi", "fredry fredra fredrze"),
   ("cichy", "cicha cichej cichego cichych", "cichemu cichym"),
   ("borowy", "borowa borowej borowego borowych", "borowemu"),
@@ -123,7 +142,8 @@ test "marking another form of a surname never separates those who were together"
 }
 
 test "a heading shows its surname and keeps the relatives, whatever else is marked" (seed: u64) {
-  marked = declensions.flat_map(
+  // Without its genitive, a noun in -owa can't be told from a wife's form, and is headed as one.
+  marked = surnames_in("dąbrowy podkowy") + declensions.flat_map(
     ((surname, relatives, others)) => some_of("{relatives} {others}", seed) + [surname]
   )
   (families, backward) = (Families(marked), Families(marked.reversed()))
