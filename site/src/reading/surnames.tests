@@ -64,6 +64,12 @@ test "a name in -owy takes nobody from a family that has no form in -owa" {
   expect headings("Borowy Borowie Borówna") == ["Borowy", "Bor"]
 }
 
+test "of two spellings of a genitive, only one has the wives, until the man himself is marked" {
+  expect headings("Kozłowa Koziołowa Kozioła") == ["Kozioła"]
+  expect headings("Kozłowa Koziołowa Kozioła Kozła") == ["Kozła", "Kozioła"]
+  expect headings("Kozłowa Koziołowa Kozioła Kozła Kozioł") == ["Kozioł", "Kozioła", "Kozła"]
+}
+
 test "a heading only shows a second form that's filed under it" {
   expect headings("Cichy Kowalsky Kowalska") == ["Cichy", "Kowalsky", "Kowalski / Kowalska"]
 }
@@ -95,6 +101,14 @@ const declensions = [
   ("kubiś", "kubisiowa kubisiówna kubisiowi", "kubisia"),
   ("kozioł", "kozłowa koziołowa kozłówna kozłowi koziołowi", "kozła kozioła"),
   ("kwiecień", "kwietniowa kwiecieniowa kwietniowi kwiecieniowi", "kwietnia kwiecienia"),
+  ("orzeł", "orłowa orłowej orłówna orłowi orłów", "orła orłom"),
+  ("gołąb", "gołębiowa gołębiówna gołębiowi gołąbowa gołąbowi", "gołębia gołąba"),
+  ("mróz", "mrozowa mrozówna mrozowi mrozów", "mroza"),
+  ("stępień", "stępniowa stępniówna stępniowi", "stępnia"),
+  ("niemiec", "niemcowa niemcówna niemcowi niemców", "niemca"),
+  ("kawalec", "kawalcowa kawalcówna kawalcowi", "kawalca"),
+  ("chmiel", "chmielowa chmielówna chmielowi chmielów", "chmiela chmieli"),
+  ("kowal", "kowalowa kowalówna kowalowi kowalów", "kowala kowali"),
   ("iwanow", "iwanowa iwanowej iwanowówna iwanowowi", "iwanowom"),
   ("zaręba", "zaręby zarębina zarębiny zarębinej zarębianka zarębianki zarębów", "zarębie"),
   ("duda", "dudy dudowa dudowej dudówna dudówny dudowie", "dudzie"),
@@ -107,10 +121,13 @@ const declensions = [
   ("podkowa", "podkowy podkowina podkowiny podkowianka podkowów", "podkowie podków"),
   ("głowa", "głowy głowina głowianka głowów", "głowie głów"),
   ("fredro", "fredrowa fredrówna fredrów fredrowi", "fredry fredra fredrze"),
+  ("kościuszko", "kościuszkowa kościuszkówna kościuszków", "kościuszki kościuszce"),
+  ("długi", "długa długiej długiego długich", "długiemu długim"),
   ("cichy", "cicha cichej cichego cichych", "cichemu cichym"),
   ("borowy", "borowa borowej borowego borowych", "borowemu"),
   ("cudowny", "cudowna cudownej cudownego", "cudownemu"),
   ("kowalski", "kowalska kowalskiej kowalskiego kowalskiemu kowalscy kowalskich", ""),
+  ("zawadzki", "zawadzka zawadzkiej zawadzkiego zawadzkiemu zawadzkich zawadzkim", ""),
 ]
 
 // Each form is on some stone, or isn't, as the seed has it.
@@ -123,9 +140,16 @@ fn some_of(forms: Str, seed: u64) -> List<Text> {
   marked
 }
 
-test "marking another form of a surname never separates those who were together" (seed: u64) {
-  for (surname, relatives, others) in declensions {
-    marked = some_of("{surname} {relatives} {others}", seed)
+// Every cemetery that can be made of these forms.
+fn every_choice_of(forms: Str) -> List<List<Text>> {
+  var choices: List<List<Text>> = [[]]
+  for form in forms.words() { choices += choices.map(marked => marked + [Text(form)]) }
+  choices
+}
+
+test "marking another form of a surname never separates those who were together" {
+  (surname, relatives, others) = declensions[each(0..declensions.size)]
+  for marked in every_choice_of("{surname} {relatives} {others}") {
     before = Families(marked)
     for added in "{relatives} {others}".words() {
       after = Families(marked + [added])
