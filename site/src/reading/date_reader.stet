@@ -1,4 +1,5 @@
 // Reads a carved date, such as "zm. 3 maja 19?2 r.", into every day that it could be.
+import text_search
 import unicode
 import ../dates/calendar { Day, Month, date_of, first_day, month_in }
 import ../dates/day_set { DaySet, Span }
@@ -26,6 +27,7 @@ pub fn read_date(text: Str) -> DateReading? {
   terms = date_terms(text)
   parts = try parts_of(terms.filter(term => not is_among(term, fillers)))
   if parts.day.is_empty() and could_be_the_day(parts.month, terms) { return none }
+  if could_be_cut_elsewhere(parts, text) { return none }
   (years, months, days) = (parts.years(), parts.months(), parts.days())
   if years.is_empty() or months.is_empty() or days.is_empty() { return none }
   DateReading { days: matching_days(years, months, days), meaning: parts.meaning() }
@@ -60,13 +62,26 @@ const words_before_a_day = "d dn dnia dniu die on the się?"
 const words_before_a_year = "r rok roku anno"
 
 // One number before a year is the month, as in "3.1912", unless the words around it suggest a day
-// whose month is missing or was passed over, as in "dnia 3 1912", "3-go 1912" and "3 st. 1912".
+// whose month is missing or was passed over, as in "dnia 3 1912", "3-go 1912" and "3 st. 1912". In
+// "3 ????", what looks like the year may be all that's left of "maja".
 fn could_be_the_day(month: Str, terms: [Text]) -> Bool {
   if not month.bytes.any(byte => byte.is_digit()) { return false }
   at = terms.find(month) else panic("the month is one of the terms")
   next = terms[at + 1]
   (at > 0 and is_among(terms[at - 1], words_before_a_day))
+    or next == "????"
     or not (is_full_year(next) or is_among(next, words_before_a_year))
+}
+
+// A day may run into its month, as in "3V 1912", and then a worn sign could belong to either. So
+// "?V 1912" is in April or in May, and "1?I 1912" could be in January or in November.
+fn could_be_cut_elsewhere(parts: Parts, text: Str) -> Bool {
+  joined = parts.day + parts.month
+  if not joined.has('?') or is_number(joined) { return false }
+  text_search.fold(text).contains(joined) and [1, 2].any(cut => {
+    day = joined.first_bytes(cut)
+    cut != parts.day.size and is_day(day) and not months_for(joined.trim_prefix(day)).is_empty()
+  })
 }
 
 fn is_full_year(term: Str) -> Bool { is_number(term) and term.size == 4 }

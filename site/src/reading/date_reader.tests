@@ -75,6 +75,13 @@ test "a worn numeral or name is read as every month that it could be" {
   expect spans("3.?.1912").size == 12
 }
 
+test "a worn sign that could be the day's or the month's isn't given to either" {
+  expect read_date(each("?V 1912", "??V 1912", "1?I 1912", "3 ????")) is none
+  expect spans(each("1?maja 1912", "1? V 1912")) == ["10.5.1912-19.5.1912"]
+  expect spans("?aja 1912") == ["1.5.1912-31.5.1912"]
+  expect spans("1?.1912") == ["1.10.1912-31.12.1912"]
+}
+
 test "a date that the calendar lacks has no days" {
   expect spans(each("31 IV 1912", "29 II 1900")).is_empty()
 }
@@ -202,6 +209,105 @@ test "a date's range has the carved day, or else it's unreadable" (
         .filter(text => read_date(text) is some(reading) and not reading.days.has(carved_day))
       expect losers == []
     }
+  }
+}
+
+const carved_numerals = ["I", "II", "III", "IV", "V", "VI", "VII", "VIII", "IX", "X", "XI", "XII"]
+
+// Ways to lay out a date whose month is a name or a numeral.
+fn layouts(day: Str, month: Str, year: Str) -> List<Text> {
+  [
+    "{day} {month} {year}",
+    "zm. dn. {day}.{month}.{year} r.",
+    "urodziła się {day}-go {month} {year} roku",
+    "{year}-{month}-{day}",
+    "{day} {month} {year.last_bytes(2)}",
+  ]
+}
+
+fn keeps_legible_digits(carved: Str, number: Int) -> Bool {
+  digits = number.zero_pad(carved.size)
+  worn_off(digits, carved.char_list().map(digit => digit == '?')) == carved
+}
+
+type CarvedDay = Int where calendar.day_of(1000, 1, 1) <= it <= calendar.day_of(2099, 12, 31)
+
+test "worn digits beside a name or a numeral give the carved day, and keep what's legible" (
+  carved_day: CarvedDay,
+  is_worn: [Bool; 6],
+) {
+  date = calendar.date_of(carved_day)
+  (day, year) = (worn_off("{date.day}", is_worn), worn_off("{date.year}", is_worn[2..]))
+  name = carved_months[date.month - 1]
+  for month in [name, name.first_chars(3), carved_numerals[date.month - 1]] {
+    for text in layouts(day, month, year) {
+      days = read_date(text)?.days else DaySet.of([])
+      expect (text, days.has(carved_day)) == (text, true)
+      for end in days.spans.flat_map(span => [date_of(span.first), date_of(span.last)]) {
+        expect end.month == date.month and keeps_legible_digits(day, end.day)
+        expect keeps_legible_digits(year.last_bytes(2), end.year % 100)
+      }
+    }
+  }
+}
+
+// Every way that some of these signs could be worn off.
+fn wearings(text: Str) -> List<Text> {
+  var worn_texts: List<Text> = [""]
+  for sign in text.chars {
+    worn_texts = worn_texts.flat_map(start => [Text("{start}{sign}"), "{start}?"])
+  }
+
+  worn_texts
+}
+
+test "however a day and its month are worn, the range has that day or it's unreadable" {
+  (number, day) = (each(1..=12), each(1, 3, 12, 28))
+  name = carved_months[number - 1]
+  months = wearings(carved_numerals[number - 1])
+    + wearings(name.first_chars(3))
+    + wearings(name.first_chars(4))
+    + [Text(name), "?".repeat(name.char_count())]
+  for month in months {
+    for digits in wearings("{day}") {
+      var texts = layouts(digits, month, "1912") + ["{month} 1912"]
+      if has_letters(month) { texts.push("{digits}{month} 1912") }
+      expect texts.filter(text => loses(text, calendar.day_of(1912, number, day))) == []
+    }
+  }
+}
+
+// A day that runs into a month with no letters left, as in "1? 1912", looks just like a worn
+// number.
+fn has_letters(month: Str) -> Bool { month.chars.any(sign => sign != '?') }
+
+fn loses(text: Str, day: Day) -> Bool {
+  read_date(text) is some(reading) and not reading.days.has(day)
+}
+
+test "wear can't make a date lose its day, even with no year, or with its parts run together" (
+  carved_day: CarvedDay,
+  is_worn: [Bool; 10],
+  is_month_gone: Bool,
+) {
+  date = calendar.date_of(carved_day)
+  (day, year) = (worn_off("{date.day}", is_worn), worn_off("{date.year}", is_worn[2..]))
+  name = carved_months[date.month - 1]
+  for legible in [name, name.first_chars(3), name.first_chars(4), carved_numerals[date.month - 1]] {
+    month = if is_month_gone {
+      "?".repeat(legible.char_count())
+    } else {
+      worn_off(legible, is_worn[6..])
+    }
+
+    var texts = layouts(day, month, year)
+    texts += ["{day} {month}", "{month} {year}r."]
+    if has_letters(month) { texts.push("{day}{month} {year}r.") }
+
+    // Nothing tells what's left of "19mar" from the year "19??r".
+    if not month.starts_with("??") and has_letters(month) { texts.push("{day}{month}") }
+    if not carved_numerals.has(legible) { texts.push("{month} {day}, {year}") }
+    expect texts.filter(text => loses(text, carved_day)) == []
   }
 }
 
