@@ -23,6 +23,10 @@ test "an impossible age is unreadable, and so is one that's nearly all worn" {
   expect read_age(each("lat 70?", "w 0 roku życia", "?? lat ?? mies. 3 dni")) is none
 }
 
+test "an invisible sign isn't an age of 0" {
+  expect read_age(each("żył lat \u{200b}", "żył lat \u{202e}", "żył lat \u{ad}")) is none
+}
+
 test "the meaning says how the age was counted" {
   expect read_age("żył lat 7?")?.meaning
     == "Lived 7? full years. 7? could be any of 10 from 70 to 79."

@@ -110,6 +110,10 @@ test "nothing is read from a date that says more than is understood" {
   expect read_date(text) is none
 }
 
+test "an invisible sign isn't a day" {
+  expect read_date(each("\u{202e}a9", "\u{ad} V", "\u{ad} 3 1912")) is none
+}
+
 test "the meaning spells out what's worn, and what's assumed" {
   expect read_date("zm. 3.V.1912")?.meaning == "3 May 1912."
   expect read_date("1912 r.")?.meaning == "Any day in 1912."

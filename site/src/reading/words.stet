@@ -37,7 +37,12 @@ pub fn without_plain_signs(text: Str) -> List<Word> {
     .filter(word => not plain_signs.has(word.text))
 }
 
-pub fn terms_in(word: Word) -> List<Text> { split_after_number(text_search.fold(word.text)) }
+pub fn terms_in(word: Word) -> List<Text> {
+  folded = text_search.fold(word.text)
+
+  // An invisible sign, such as a soft hyphen, folds to nothing, which would pass for a number.
+  if folded.is_empty() { [word.text] } else { split_after_number(folded) }
+}
 
 const worn_digits = ascii_set("0123456789?")
 
