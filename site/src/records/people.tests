@@ -1,13 +1,20 @@
 import ./examples { examples }
-import ./stone { marked_stone }
+import ./stone { Passage }
 
 fn dates(person: Person) -> (Text, Text) {
   (wording.range_text(person.lifespan.births), wording.range_text(person.lifespan.deaths))
 }
 
-fn alone(clues: [(Kind, Str)]) -> Person {
-  inscription = clues.map(((_, text)) => text).join("\n")
-  people_on(marked_stone(inscription, clues.map(((kind, text)) => (Size(0), kind, text))))[0]
+// Someone with a stone to themselves, which has a line for each clue.
+pub fn alone(clues: [(Kind, Str)]) -> Person {
+  var lone = Stone {}
+  for (kind, text) in clues {
+    start = lone.inscription.size
+    lone.inscription += "{text}\n"
+    lone.add_mark(0, kind, Passage { start, end: start + text.size })
+  }
+
+  people_on(lone)[0]
 }
 
 test "each person on a shared stone gets their own dates" {
