@@ -21,6 +21,7 @@ pub fn DaySet.is_empty(self) -> Bool { @spans.is_empty() }
 // The days that are in any of these spans, which may overlap and be in any order.
 pub fn DaySet.of(spans: [Span]) -> DaySet {
   claim every day: Day { result.has(day) == spans.any(span => span.has(day)) }
+  claim result.is_empty() == every span in spans { span.last < span.first }
 
   sorted = spans.sorted_by(span => span.first)
   var days = DaySet { spans: [] }
@@ -30,6 +31,11 @@ pub fn DaySet.of(spans: [Span]) -> DaySet {
     days.append(span)
   }
 
+  prove every span in spans {
+    if span.first <= span.last { days.has(span.first) }
+  }
+
+  prove every span in days.spans { days.has(span.first) }
   days
 }
 
@@ -45,6 +51,19 @@ fn DaySet.append(edit self, span: Span) {
   } else {
     @spans.push(span)
   }
+}
+
+pub fn DaySet.union(sets: [DaySet]) -> DaySet {
+  claim every day: Day { result.has(day) == sets.any(days => days.has(day)) }
+  claim result.is_empty() == sets.all(days => days.is_empty())
+
+  spans = sets.flat_map(days => days.spans)
+  prove every days in sets {
+    if not days.is_empty() { spans.has(days.spans[0]) }
+  }
+
+  prove every span in spans { span.first <= span.last }
+  DaySet.of(spans)
 }
 
 pub fn DaySet.intersection(self, other: DaySet) -> DaySet {

@@ -37,11 +37,14 @@ pub fn narrow(clues: [Clue]) -> Lifespan {
     if all_allow(clues, life) { result.has(life) }
   }
 
+  // Nobody has a birth but no death, or a death but no birth.
+  claim result.births.is_empty() == result.deaths.is_empty()
+
   carved = carved_dates(clues)
   options = possible_ages(clues).map(age => carved.at_age(age))
   Lifespan {
-    births: DaySet.of(options.flat_map(option => option.births.spans)),
-    deaths: DaySet.of(options.flat_map(option => option.deaths.spans)),
+    births: DaySet.union(options.map(option => option.births)),
+    deaths: DaySet.union(options.map(option => option.deaths)),
   }
 }
 
@@ -92,7 +95,11 @@ fn Lifespan.at_age(self, age: Age) -> Lifespan {
     if @has(life) and age.allows(life) { result.has(life) }
   }
 
+  claim result.births.is_empty() == result.deaths.is_empty()
+
   births = @births.intersection(DaySet.of(@deaths.spans.map(span => age.births_for(span))))
   deaths = @deaths.intersection(DaySet.of(births.spans.map(span => age.deaths_for(span))))
-  Lifespan { births, deaths }
+
+  // Two ages such as 1 month and 29 days agree only for a birth in a short month.
+  Lifespan { births: if deaths.is_empty() { deaths } else { births }, deaths }
 }

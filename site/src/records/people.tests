@@ -67,3 +67,12 @@ test "a contradiction's title fits its clues" {
   expect alone([(:age, "lat 70"), (:age, "w 70 roku")]).contradictions[0].title()
     == "These can't both be true"
 }
+
+test "two ages that leave a birth but no death are a contradiction" {
+  clues = [(Kind.death, "1900"), (:age, "żył 1 miesiąc"), (:age, "żył 29 dni")]
+  person = alone(clues + [(:birth, "15 I 1900")])
+  expect dates(person) == ("Unknown", "Unknown")
+  expect person.contradictions.map(it => it.parties.map(party => party.finding.carved).join(", "))
+    == ["15 I 1900, żył 1 miesiąc, żył 29 dni"]
+  expect alone(clues + [(:birth, "15 II 1900")]).contradictions.is_empty()
+}
