@@ -27,6 +27,9 @@ pub data Mark {
   is_set_aside: Bool = false,
 }
 
+// Whom some words are marked for. A surname is often carved once for everyone.
+pub type Target = person(Size) | everyone
+
 pub const most_people = 99
 pub type PersonCount = Int where 1 <= it <= most_people
 
@@ -48,7 +51,11 @@ pub fn Stone.title(self) -> Text {
   if @place.is_blank() { "Stone {@number}" } else { @place }
 }
 
-pub fn Stone.people(self) -> List<Size> { List.filled_by(@person_count, person => person) }
+pub fn Stone.people(self) -> List<Size> {
+  claim result.size == @person_count and every at, person in result { person == at }
+
+  List.filled_by(@person_count, person => person)
+}
 
 // The whole words that a passage touches, as they were typed.
 pub fn carved(inscription: Str, words: [Word], passage: Passage) -> Str {
@@ -57,13 +64,50 @@ pub fn carved(inscription: Str, words: [Word], passage: Passage) -> Str {
   inscription.slice(first.start, last.end) else panic("these aren't the inscription's words")
 }
 
+// Everyone is those who are on the stone now, and each of them gets a mark of their own.
+pub fn Stone.mark_for(edit self, target: Target, kind: Kind, passage: Passage) {
+  require target is not :person(number) or number < @person_count
+  claim identical(self, Stone { ..old self, marks: @marks })
+
+  // Those who were chosen get the mark.
+  claim every person in 0..@person_count {
+    if target == :everyone or target == :person(person) { @has_mark(person, kind, passage) }
+  }
+
+  // Nobody else gets it, and nothing else is marked.
+  claim every mark in @marks {
+    (old @marks).has(mark)
+      or (mark == Mark { person: mark.person, kind, passage }
+        and (target == :everyone or target == :person(mark.person)))
+  }
+
+  // No mark is lost, unless the new one takes its place.
+  claim every mark in old @marks {
+    @marks.has(mark)
+      or (mark.kind == kind
+        and mark.passage.overlaps(passage)
+        and (target == :everyone or target == :person(mark.person)))
+  }
+
+  for person in 0..@person_count {
+    if target == :everyone or target == :person(person) { @add_mark(person, kind, passage) }
+  }
+}
+
 // The new mark takes the place of any that it overlaps and that says the same of the same person.
 // That's how "70" is widened to "w 70 roku życia".
 pub fn Stone.add_mark(edit self, person: Size, kind: Kind, passage: Passage) {
   require person < @person_count
-  claim @inscription == old @inscription
+  claim identical(self, Stone { ..old self, marks: @marks })
+  claim @has_mark(person, kind, passage)
+  claim every mark in @marks {
+    (old @marks).has(mark) or mark == Mark { person, kind, passage }
+  }
+
   claim every mark in old @marks {
-    if mark.person != person or mark.kind != kind { @marks.has(mark) }
+    if mark.person != person or mark.kind != kind or not mark.passage.overlaps(passage) {
+      @marks.has(mark)
+    }
   }
 
   if @has_mark(person, kind, passage) { return }
@@ -74,11 +118,17 @@ pub fn Stone.add_mark(edit self, person: Size, kind: Kind, passage: Passage) {
 }
 
 pub fn Stone.has_mark(self, person: Size, kind: Kind, passage: Passage) -> Bool {
+  claim result
+    == @marks.map(mark => (mark.person, mark.kind, mark.passage)).has((person, kind, passage))
+
   @marks.any(mark => mark.person == person and mark.kind == kind and mark.passage == passage)
 }
 
 pub fn Stone.remove_mark(edit self, mark: Mark) {
   claim @inscription == old @inscription
+  claim every other: Mark {
+    @marks.has(other) == ((old @marks).has(other) and other != mark)
+  }
 
   @marks.retain(other => other != mark)
 }
@@ -86,12 +136,20 @@ pub fn Stone.remove_mark(edit self, mark: Mark) {
 pub fn Stone.interpret(edit self, mark: Mark, read_as: Str, is_set_aside: Bool) {
   claim @inscription == old @inscription
 
+  // Only this mark changes, and it keeps its person and its words.
+  claim if (old @marks).has(mark) { @marks.has(Mark { ..mark, read_as, is_set_aside }) }
+  claim @marks.size == old @marks.size
+  claim every at, before in old @marks {
+    @marks[at] == before
+      or (before == mark and @marks[at] == Mark { ..mark, read_as, is_set_aside })
+  }
+
   at = @marks.find(mark) else return
   @marks[at] = Mark { ..mark, read_as, is_set_aside }
 }
 
 pub fn Stone.add_person(edit self) {
-  claim @inscription == old @inscription
+  claim @inscription == old @inscription and @marks == old @marks
 
   if @person_count < most_people { @person_count += 1 }
 }
@@ -100,6 +158,14 @@ pub fn Stone.add_person(edit self) {
 pub fn Stone.remove_person(edit self, person: Size) {
   require person < @person_count
   claim @inscription == old @inscription
+
+  // The others keep their own marks, and nobody inherits one.
+  claim every mark: Mark {
+    former_number = if mark.person < person { mark.person } else { mark.person + 1 }
+    @marks.has(mark) == (old @marks).any(
+      former => former.person == former_number and Mark { ..former, person: mark.person } == mark
+    )
+  }
 
   marks = @marks
     .filter(mark => mark.person != person)

@@ -13,6 +13,14 @@ test "a wider mark replaces a narrower one, but other people and kinds share wor
   expect marks_of(stone) == ["1 age 70", "0 age w 70 roku", "0 birth 1912", "0 death 1912"]
 }
 
+test "Everyone is those who are on the stone at the time" {
+  var stone = Stone { inscription: "Jan ŻAK", person_count: 2 }
+  stone.mark_for(:everyone, :surname, Passage { start: 4, end: 8 })
+  stone.add_person()
+  stone.mark_for(:person(2), :given_name, Passage { start: 0, end: 3 })
+  expect marks_of(stone) == ["0 surname ŻAK", "1 surname ŻAK", "2 given_name Jan"]
+}
+
 test "marking the same words again keeps how they're read" {
   var stone = marked_stone("Jana", [(0, :given_name, "Jana")])
   stone.interpret(stone.marks[0], "Jan", false)

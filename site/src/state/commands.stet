@@ -1,8 +1,8 @@
 // The keyboard shortcuts for marking a stone.
 import widgets/shortcuts { Command }
-import ../records/stone { Kind }
+import ../records/stone { Kind, Target }
 import ./desk
-import ./marker { Target }
+import ./marker
 
 pub type Action = mark(Kind) | choose(Target) | add_person | clear | undo | redo
 

@@ -1,11 +1,8 @@
 // The words that are selected, and the person they'll be assigned to.
 import ../reading/words { words_of }
 import ../records/selection { Selection, after_arrow, after_click }
-import ../records/stone { Kind, Passage }
+import ../records/stone { Kind, Passage, Target }
 import ./desk
-
-// A surname is often carved once for everyone.
-pub type Target = person(Size) | everyone
 
 var chosen: Target = :person(0)
 pub var selected: Selection? = none
@@ -66,12 +63,7 @@ pub fn choose(whom: Target) { @chosen = whom }
 // The words stay selected, so that they can be given to a second person too.
 pub fn mark_as(kind: Kind) {
   marked = @passage else return
-  people = match @target {
-    :person(number) => List.filled(1, number)
-    :everyone => desk.open_stone.people()
-  }
-
-  desk.change(it => for person in people { it.add_mark(person, kind, marked) })
+  desk.change(it => it.mark_for(@target, kind, marked))
   @selected = @selected.map(it => Selection { ..it, is_open: false })
 }
 

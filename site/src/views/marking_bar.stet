@@ -1,10 +1,10 @@
 // Assigns the selected words to a person, as a name, a date or an age.
 import icons { Icon }
 import markup
-import ../records/stone { Kind, most_people }
+import ../records/stone { Kind, Target, most_people }
 import ../state/commands
 import ../state/desk
-import ../state/marker { Target }
+import ../state/marker
 import ./colors { color_of }
 import ./icon_button { IconButton }
 
