@@ -1,51 +1,164 @@
 // The index: everyone in the cemetery, filed under each family that they belong to.
 import text_search
 import unicode
-import ../dates/calendar { day_of }
+import ../dates/calendar { Day, date_of, day_of }
 import ../dates/day_set { DaySet, Span }
 import ../reading/surnames { Families, surnames_in }
 import ../records/people { Finding, Person, people_on }
-import ../records/stone { Kind, Listed }
+import ../records/stone { Kind, Listed, Stone }
 
 pub data Filing { family: Text, is_by_maiden_name: Bool = false, search_forms: List<Text> = [] }
 pub data Entry { filing: Filing, person: Person, stone_id: Text, place: Text, inscription: Text }
 
 const no_family = "(No surname)"
 
+// Everyone who has a mark. A stone with no marks still gets an entry, for its first person, so that
+// no inscription is left out of an export.
+pub spec fn belongs_in_index(source: Stone, person: Size) -> Bool {
+  opaque
+  not source.inscription.is_blank()
+    and if source.marks.is_empty() {
+      person == 0
+    } else {
+      source.marks.any(mark => mark.person == person)
+    }
+}
+
+// Whether an entry is for one of this stone's people, with their dates and the stone's own text.
+pub spec fn is_from(entry: Entry, listed: Listed) -> Bool {
+  opaque
+  entry.stone_id == listed.id
+    and entry.inscription == listed.stone.inscription
+    and entry.place == listed.stone.title()
+    and people_on(listed.stone).has(entry.person)
+}
+
 pub fn entries_of(stones: [Listed]) -> List<Entry> {
+  // Nobody is left out, and nor is any stone that has something typed on it.
+  claim every listed in stones {
+    every person in 0..listed.stone.person_count {
+      if belongs_in_index(listed.stone, person) {
+        result.any(entry => is_from(entry, listed) and entry.person.number == person)
+      }
+    }
+  }
+
+  claim every listed in stones {
+    listed.stone.inscription.is_blank() or result.any(entry => is_from(entry, listed))
+  }
+
+  // Nobody is made up, or given another stone's inscription.
+  claim every entry in result {
+    stones.any(
+      listed => is_from(entry, listed) and belongs_in_index(listed.stone, entry.person.number)
+    )
+  }
+
   families =
     Families(stones.flat_map(listed => people.marked_words(listed.stone).flat_map(surnames_of)))
-  stones
-    .flat_map(listed => entries_on(listed, families))
-    .sorted_by(
-      entry => (polish_order(entry.filing.family), polish_order(entry.person.name(:given_name)))
-    )
+  entries = stones.flat_map(listed => entries_on(listed, families))
+  prove every listed in stones {
+    every entry in entries_on(listed, families) { entries.has(entry) }
+  }
+
+  prove every entry in entries {
+    stones.any(listed => entries_on(listed, families).has(entry))
+  }
+
+  in_order(entries)
+}
+
+fn in_order(entries: [Entry]) -> List<Entry> {
+  claim is_permutation(result, entries)
+  claim every entry in entries { result.has(entry) }
+  claim every entry in result { entries.has(entry) }
+
+  entries.sorted_by(
+    entry => (polish_order(entry.filing.family), polish_order(entry.person.name(:given_name)))
+  )
 }
 
 fn surnames_of(finding: Finding) -> List<Text> {
   if finding.mark.kind is :surname | :maiden_name { surnames_in(finding.text()) } else { [] }
 }
 
-// A stone with no marks still gets an entry, so that no inscription is left out of an export.
 fn entries_on(listed: Listed, families: Families) -> List<Entry> {
-  claim every entry in result { entry.inscription == listed.stone.inscription }
+  claim every entry in result {
+    is_from(entry, listed) and belongs_in_index(listed.stone, entry.person.number)
+  }
 
-  if listed.stone.inscription.is_blank() { return [] }
-  people_on(listed.stone)
-    .filter(
-      person => not person.findings.is_empty()
-        or (listed.stone.marks.is_empty() and person.number == 0)
-    )
-    .flat_map(person => filings(person, families).map(filing => Entry {
-      filing,
-      person,
-      stone_id: listed.id,
-      place: listed.stone.title(),
-      inscription: listed.stone.inscription,
-    }))
+  claim every person in 0..listed.stone.person_count {
+    if belongs_in_index(listed.stone, person) { result.any(entry => entry.person.number == person) }
+  }
+
+  claim result.is_empty() == listed.stone.inscription.is_blank()
+
+  persons = indexed_people(listed.stone)
+  entries = persons.flat_map(person => entries_for(person, listed, families))
+  prove every person in persons { entries.any(entry => entry.person == person) } by {
+    prove entries.has(entries_for(person, listed, families)[0])
+  }
+
+  entries
+}
+
+fn indexed_people(source: Stone) -> List<Person> {
+  claim every person in result {
+    people_on(source).has(person) and belongs_in_index(source, person.number)
+  }
+
+  claim every number in 0..source.person_count {
+    if belongs_in_index(source, number) { result.any(person => person.number == number) }
+  }
+
+  claim result.is_empty() == source.inscription.is_blank()
+
+  if source.inscription.is_blank() { return [] }
+  persons = people_on(source)
+  prove every person in persons {
+    person.findings.is_empty() == not source.marks.any(mark => mark.person == person.number)
+  } by {
+    if person.findings.first() is some(finding) { prove source.marks.has(finding.mark) }
+  }
+
+  prove belongs_in_index(source, if source.marks.is_empty() { 0 } else { source.marks[0].person })
+  persons.filter(
+    person => not person.findings.is_empty() or (source.marks.is_empty() and person.number == 0)
+  )
+}
+
+fn entries_for(person: Person, listed: Listed, families: Families) -> List<Entry> {
+  claim not result.is_empty()
+  claim every entry in result {
+    entry.person == person
+      and entry.stone_id == listed.id
+      and entry.place == listed.stone.title()
+      and entry.inscription == listed.stone.inscription
+  }
+
+  filings(person, families).map(filing => Entry {
+    filing,
+    person,
+    stone_id: listed.id,
+    place: listed.stone.title(),
+    inscription: listed.stone.inscription,
+  })
 }
 
 fn filings(person: Person, families: Families) -> List<Filing> {
+  claim not result.is_empty()
+
+  // Someone is filed under each of their surnames and maiden names, and just once in a family.
+  claim every finding in person.findings {
+    every name in surnames_of(finding) {
+      result.any(filing => filing.family == families.heading(name))
+    }
+  }
+
+  claim every later in 0..result.size {
+    every earlier in 0..later { result[earlier].family != result[later].family }
+  }
+
   var found = List<Filing>()
   for finding in person.findings {
     for name in surnames_of(finding) {
@@ -111,6 +224,13 @@ fn quoted(finding: Finding) -> Text { "{finding.mark.kind.label} “{finding.car
 
 // Someone whose clues contradict each other can't be ruled out of any year.
 pub fn Entry.could_have_died_in(self, year: u16) -> Bool {
+  // A search by year never hides someone who could have died in it.
+  claim every day: Day {
+    if @person.lifespan.deaths.has(day) and date_of(day).year == year { result }
+  }
+
+  claim if not @person.contradictions.is_empty() { result }
+
   whole_year = DaySet.of([Span { first: day_of(year, 1, 1), last: day_of(year, 12, 31) }])
   deaths = @person.lifespan.deaths
   deaths.is_empty() or not deaths.intersection(whole_year).is_empty()
