@@ -33,6 +33,25 @@ pub spec fn is_from(entry: Entry, listed: Listed) -> Bool {
     and people_on(listed.stone).has(entry.person)
 }
 
+// Whether this entry's person has an entry for each of their surnames.
+spec fn has_every_family(entries: [Entry], entry: Entry, families: Families) -> Bool {
+  opaque
+  every finding in entry.person.findings {
+    every name in surnames_of(finding) {
+      entries.any(
+        other => other.filing.family == families.heading(name)
+          and other.person == entry.person
+          and other.stone_id == entry.stone_id
+      )
+    }
+  }
+}
+
+proof fn more_entries_keep_families(few: [Entry], many: [Entry], families: Families) {
+  require every entry in few { many.has(entry) and has_every_family(few, entry, families) }
+  claim every entry in few { has_every_family(many, entry, families) }
+}
+
 pub fn entries_of(stones: [Listed]) -> List<Entry> {
   // Nobody is left out, and nor is any stone that has something typed on it.
   claim every listed in stones {
@@ -54,8 +73,10 @@ pub fn entries_of(stones: [Listed]) -> List<Entry> {
     )
   }
 
-  families =
-    Families(stones.flat_map(listed => people.marked_words(listed.stone).flat_map(surnames_of)))
+  // Everyone is under the heading of each surname and maiden name that's marked for them.
+  claim every entry in result { has_every_family(result, entry, families_in(stones)) }
+
+  families = families_in(stones)
   entries = stones.flat_map(listed => entries_on(listed, families))
   prove every listed in stones {
     every entry in entries_on(listed, families) { entries.has(entry) }
@@ -65,7 +86,19 @@ pub fn entries_of(stones: [Listed]) -> List<Entry> {
     stones.any(listed => entries_on(listed, families).has(entry))
   }
 
-  in_order(entries)
+  prove every listed in stones {
+    every entry in entries_on(listed, families) { has_every_family(entries, entry, families) }
+  } by {
+    more_entries_keep_families(entries_on(listed, families), entries, families)
+  }
+
+  ordered = in_order(entries)
+  proof more_entries_keep_families(entries, ordered, families)
+  ordered
+}
+
+fn families_in(stones: [Listed]) -> Families {
+  Families(stones.flat_map(listed => people.marked_words(listed.stone).flat_map(surnames_of)))
 }
 
 fn in_order(entries: [Entry]) -> List<Entry> {
@@ -92,11 +125,20 @@ fn entries_on(listed: Listed, families: Families) -> List<Entry> {
   }
 
   claim result.is_empty() == listed.stone.inscription.is_blank()
+  claim every entry in result { has_every_family(result, entry, families) }
 
   persons = indexed_people(listed.stone)
   entries = persons.flat_map(person => entries_for(person, listed, families))
   prove every person in persons { entries.any(entry => entry.person == person) } by {
     prove entries.has(entries_for(person, listed, families)[0])
+  }
+
+  prove every person in persons {
+    every entry in entries_for(person, listed, families) {
+      has_every_family(entries, entry, families)
+    }
+  } by {
+    more_entries_keep_families(entries_for(person, listed, families), entries, families)
   }
 
   entries
@@ -129,6 +171,7 @@ fn indexed_people(source: Stone) -> List<Person> {
 
 fn entries_for(person: Person, listed: Listed, families: Families) -> List<Entry> {
   claim not result.is_empty()
+  claim every entry in result { has_every_family(result, entry, families) }
   claim every entry in result {
     entry.person == person
       and entry.stone_id == listed.id
