@@ -8,7 +8,21 @@ data Change { before: List<Word> = [], after: List<Word> = [] }
 
 // A mark is dropped if there's no telling which of the new words are its own.
 pub fn retyped(stone: Stone, inscription: Str) -> Stone {
-  claim result.inscription == inscription
+  claim result == Stone { ..stone, inscription, marks: result.marks }
+
+  // A mark never passes to another person or kind, and keeps its reading only with its words.
+  claim every mark in result.marks {
+    stone.marks.any(
+      former => former.person == mark.person
+        and former.kind == mark.kind
+        and if carved(stone.inscription, words_of(stone.inscription), former.passage)
+            == carved(inscription, words_of(inscription), mark.passage) {
+              mark.read_as == former.read_as and mark.is_set_aside == former.is_set_aside
+            } else {
+              mark.read_as == "" and not mark.is_set_aside
+            }
+    )
+  }
 
   (before, after) = (words_of(stone.inscription), words_of(inscription))
   changes = changes_between(before, after)

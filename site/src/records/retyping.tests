@@ -24,3 +24,22 @@ test "a volunteer's reading lasts only as long as the words that it's about" {
   expect retyped(stone, "† " + stone.inscription).marks[2].read_as == "1902"
   expect retyped(stone, stone.inscription.replace("?", "1")).marks[2] == jan.marks[2]
 }
+
+// Words that aren't on Jan's stone.
+type Addition = nothing | word | line | cross
+
+table text_of(addition: Addition) -> Str {
+  :nothing => " "
+  :word    => " śp "
+  :line    => "\nŁucja ur 1850\n"
+  :cross   => "†"
+}
+
+test "marks stay on their words whatever is typed between them, or taken out again" (
+  additions: [Addition; 5],
+) {
+  [a, b, c, d, e] = additions.map(text_of) else panic("there are five")
+  longer = retyped(jan, "{a}Jan{b}Żak{c}zm. 19?2{d}żył lat 70{e}")
+  expect marks_of(longer) == marks_of(jan)
+  expect retyped(longer, jan.inscription) == jan
+}
