@@ -40,6 +40,30 @@ pub fn Age.counted(before: Period, least: u16, most: u16, unit: Unit, counting: 
   Age { from: before.plus(from, unit), until: before.plus(until, unit) }
 }
 
+// A run of counts, such as the 70 to 79 of "7?", allows whatever any one of them does.
+pub proof fn runs_keep_their_counts(
+  before: Period,
+  least: u16,
+  most: u16,
+  count: u16,
+  unit: Unit,
+  counting: Counting,
+) {
+  require least <= count <= most
+  require before.months + (most + 1) * unit.months <= 65_535,
+    before.days + (most + 1) * unit.days <= 65_535
+  claim every life: Life {
+    if Age.counted(before, count, count, unit, counting).allows(life) {
+      Age.counted(before, least, most, unit, counting).allows(life)
+    }
+  } by {
+    one = Age.counted(before, count, count, unit, counting)
+    run = Age.counted(before, least, most, unit, counting)
+    calendar.anniversaries_are_apart(life.birth, run.from.months, one.from.months, life.custom)
+    calendar.anniversaries_are_apart(life.birth, one.until.months, run.until.months, life.custom)
+  }
+}
+
 // How many birthdays someone had, worked out as one would on paper.
 spec fn birthdays(born: Date, died: Date) -> Int {
   died.year - born.year - (if (died.month, died.day) < (born.month, born.day) { 1 } else { 0 })

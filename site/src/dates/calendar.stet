@@ -30,6 +30,7 @@ pub fn day_of(year: Int, month: Int, day: Int) -> Day { first_day(month_in(year,
 
 pub fn date_of(day: Day) -> Date {
   claim day_of(result.year, result.month, result.day) == day
+  claim 1 <= result.month <= 12 and 1 <= result.day <= 31
 
   month = month_of(day)
   Date {

@@ -18,14 +18,16 @@ spec fn line_of(row: [Text]) -> [u8] { csv.format_row(row, row.size, ',') + "\r\
 
 pub fn as_csv(entries: [Entry]) -> Text {
   // The file has the headings and then a row for each entry, with no cell altered.
-  claim result == byte_order_mark + line_of(headings) + entries.flat_map(entry => line_of(cells(entry)))
+  claim result
+    == byte_order_mark + line_of(headings) + entries.flat_map(entry => line_of(cells(entry)))
 
   var text: Text = byte_order_mark
 
   // The usual guard against formulas would put a ' into any inscription that has "+" for a cross.
   csv.add_exact_row(edit text, headings, ',')
   for at, entry in entries {
-    invariant text == byte_order_mark + line_of(headings) + entries[..at].flat_map(done => line_of(cells(done)))
+    invariant text
+      == byte_order_mark + line_of(headings) + entries[..at].flat_map(done => line_of(cells(done)))
 
     csv.add_exact_row(edit text, cells(entry), ',')
   }

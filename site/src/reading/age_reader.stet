@@ -1,8 +1,8 @@
 // Reads a carved age, such as "w 7? roku życia", into every age that it could be.
-import ../dates/ages { Age, Period }
-import ../dates/day_set
+import ../dates/ages { Age, Counting, Life, Period, Unit }
+import ../dates/day_set { Span }
 import ./age_phrase { Amount, Phrase }
-import ./worn
+import ./worn { could_be }
 
 // `meaning` tells the volunteer how the age was understood.
 pub data AgeReading { ages: List<Age>, meaning: Text }
@@ -15,22 +15,66 @@ const most_readings = 100
 
 pub fn read_age(text: Str) -> AgeReading? {
   phrase = try age_phrase.phrase_of(text)
-  smallest = try phrase.amounts.last()
-  runs = day_set.runs_of(counts(smallest).filter(count => count > 0 or phrase.counting != :running))
+  AgeReading { ages: try ages_for(phrase), meaning: meaning(phrase) }
+}
 
-  var starts: List<Period> = [Period {}]
-  for amount in phrase.amounts[..phrase.amounts.size - 1] {
-    starts =
-      starts.flat_map(start => counts(amount).map(count => start.plus(u16(count), amount.unit)))
-    if starts.size * max(runs.size, 1) > most_readings { return none }
+fn ages_for(phrase: Phrase) -> List<Age>? {
+  // Whichever digits were worn off an age in one unit, the age that was carved is kept.
+  claim if phrase.amounts is [amount] {
+    every count: u16 {
+      if count > 0 and could_be(amount.digits, count) and (amount.unit != :year or count < 200) {
+        result is some(ages) and covers(ages, Period {}, count, amount.unit, phrase.counting)
+      }
+    }
   }
 
-  ages = starts.flat_map(
-    start => runs.map(
-      run => Age.counted(start, u16(run.first), u16(run.last), smallest.unit, phrase.counting)
-    )
-  )
-  if ages.is_empty() { none } else { AgeReading { ages, meaning: meaning(phrase) } }
+  smallest = try phrase.amounts.last()
+  runs = day_set.runs_of(counts(smallest).filter(count => count > 0 or phrase.counting != :running))
+  starts = try periods_for(phrase.amounts[..phrase.amounts.size - 1], max(runs.size, 1))
+  ages = starts.flat_map(start => ages_after(start, runs, smallest.unit, phrase.counting))
+  prove if phrase.amounts.size == 1 {
+    ages == ages_after(Period {}, runs, smallest.unit, phrase.counting)
+  }
+
+  if ages.is_empty() { none } else { ages }
+}
+
+// Everything that the larger amounts could add up to, unless that makes too many readings.
+fn periods_for(amounts: [Amount], readings_each: Int) -> List<Period>? {
+  claim if amounts.is_empty() { result is some(periods) and periods == [Period {}] }
+
+  var periods: List<Period> = [Period {}]
+  for amount in amounts {
+    periods =
+      periods.flat_map(start => counts(amount).map(count => start.plus(u16(count), amount.unit)))
+    if periods.size * readings_each > most_readings { return none }
+  }
+
+  periods
+}
+
+// Whether these ages allow every life that this one count would, if it were legible.
+spec fn covers(ages: [Age], start: Period, count: u16, unit: Unit, counting: Counting) -> Bool {
+  opaque
+  not ages.is_empty() and every life: Life {
+    if Age.counted(start, count, count, unit, counting).allows(life) {
+      ages.any(age => age.allows(life))
+    }
+  }
+}
+
+fn ages_after(start: Period, runs: [Span], unit: Unit, counting: Counting) -> List<Age> {
+  claim every count: u16 {
+    if runs.any(run => run.first <= count <= run.last) {
+      covers(result, start, count, unit, counting)
+    }
+  } by {
+    if runs.first_where(run => run.first <= count <= run.last) is some(run) {
+      ages.runs_keep_their_counts(start, u16(run.first), u16(run.last), count, unit, counting)
+    }
+  }
+
+  runs.map(run => Age.counted(start, u16(run.first), u16(run.last), unit, counting))
 }
 
 fn counts(amount: Amount) -> List<Int> {

@@ -5,7 +5,7 @@ import ../dates/calendar { Day, Month, date_of, first_day, month_in }
 import ../dates/day_set { DaySet, Span }
 import ./months { could_spell, every_month, month_names, months_for }
 import ./words { Word, is_among, is_number }
-import ./worn
+import ./worn { could_be }
 
 pub const earliest_year = 1000
 pub const latest_year = 2099
@@ -28,9 +28,7 @@ pub fn read_date(text: Str) -> DateReading? {
   parts = try parts_of(terms.filter(term => not is_among(term, fillers)))
   if parts.day.is_empty() and could_be_the_day(parts.month, terms) { return none }
   if could_be_cut_elsewhere(parts, text) { return none }
-  (years, months, days) = (parts.years(), parts.months(), parts.days())
-  if years.is_empty() or months.is_empty() or days.is_empty() { return none }
-  DateReading { days: matching_days(years, months, days), meaning: parts.meaning() }
+  DateReading { days: try parts.possible_days(), meaning: parts.meaning() }
 }
 
 // Without its tail, the "się" of "urodził się" would be "sie" for August. So it's given as "się",
@@ -100,10 +98,32 @@ fn parts_of(terms: [Text]) -> Parts? {
   }
 }
 
+// This is none if some part can't be what it stands for, as with a 13th month.
+fn Parts.possible_days(self) -> DaySet? {
+  // Whichever digits were worn off, the date that was carved is kept.
+  claim every day: Day {
+    date = date_of(day)
+    if 1000 <= date.year <= 2099
+        and could_be(@full_year(), date.year)
+        and (@month == "" or months_for(@month).has(date.month))
+        and (@day == "" or could_be(@day, date.day)) {
+      result is some(days) and days.has(day)
+    }
+  }
+
+  (years, months, days) = (@years(), @months(), @days())
+  if years.is_empty() or months.is_empty() or days.is_empty() { return none }
+  matching_days(years, months, days)
+}
+
 // A century that wasn't carved is as unknown as one that has worn away.
 fn Parts.full_year(self) -> Text { @year.pad_start(4, fill: '?') }
 
 fn Parts.years(self) -> List<Int> {
+  claim every year: Int {
+    result.has(year) == (1000 <= year <= 2099 and could_be(@full_year(), year))
+  }
+
   worn.readings(@full_year()).filter(year => earliest_year <= year <= latest_year)
 }
 
@@ -112,6 +132,8 @@ fn Parts.months(self) -> List<Int> {
 }
 
 fn Parts.days(self) -> List<Int> {
+  claim every day in 1..=31 { result.has(day) == (@day == "" or could_be(@day, day)) }
+
   worn.readings(if @day.is_empty() { "??" } else { @day }).filter(day => 1 <= day <= 31)
 }
 

@@ -3,7 +3,7 @@
 const zero: u8 = '0'
 
 // Whether a number could have been carved as these digits, read from the last one back.
-spec fn could_be(carved: [u8], number: Int) -> Bool {
+pub spec fn could_be(carved: [u8], number: Int) -> Bool {
   digit = carved.last() else return number == 0
   number >= 0
     and (digit == '?' or Int(digit) == zero + number % 10)
