@@ -35,7 +35,6 @@ pub fn DaySet.of(spans: [Span]) -> DaySet {
     if span.first <= span.last { days.has(span.first) }
   }
 
-  prove every span in days.spans { days.has(span.first) }
   days
 }
 
@@ -57,13 +56,7 @@ pub fn DaySet.union(sets: [DaySet]) -> DaySet {
   claim every day: Day { result.has(day) == sets.any(days => days.has(day)) }
   claim result.is_empty() == sets.all(days => days.is_empty())
 
-  spans = sets.flat_map(days => days.spans)
-  prove every days in sets {
-    if not days.is_empty() { spans.has(days.spans[0]) }
-  }
-
-  prove every span in spans { span.first <= span.last }
-  DaySet.of(spans)
+  DaySet.of(sets.flat_map(days => days.spans))
 }
 
 pub fn DaySet.intersection(self, other: DaySet) -> DaySet {

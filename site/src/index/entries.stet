@@ -159,8 +159,6 @@ fn indexed_people(source: Stone) -> List<Person> {
   persons = people_on(source)
   prove every person in persons {
     person.findings.is_empty() == not source.marks.any(mark => mark.person == person.number)
-  } by {
-    if person.findings.first() is some(finding) { prove source.marks.has(finding.mark) }
   }
 
   prove belongs_in_index(source, if source.marks.is_empty() { 0 } else { source.marks[0].person })
