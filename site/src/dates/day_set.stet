@@ -52,13 +52,6 @@ fn DaySet.append(edit self, span: Span) {
   }
 }
 
-pub fn DaySet.union(sets: [DaySet]) -> DaySet {
-  claim every day: Day { result.has(day) == sets.any(days => days.has(day)) }
-  claim result.is_empty() == sets.all(days => days.is_empty())
-
-  DaySet.of(sets.flat_map(days => days.spans))
-}
-
 pub fn DaySet.intersection(self, other: DaySet) -> DaySet {
   claim every day: Day { result.has(day) == (@has(day) and other.has(day)) }
 

@@ -41,10 +41,20 @@ pub fn narrow(clues: [Clue]) -> Lifespan {
   claim result.births.is_empty() == result.deaths.is_empty()
 
   carved = carved_dates(clues)
-  options = possible_ages(clues).map(age => carved.at_age(age))
+  any_of(possible_ages(clues).map(age => carved.at_age(age)))
+}
+
+fn any_of(options: [Lifespan]) -> Lifespan {
+  claim every life: Life {
+    if options.any(option => option.has(life)) { result.has(life) }
+  }
+
+  claim result.births.is_empty() == options.all(option => option.births.is_empty())
+  claim result.deaths.is_empty() == options.all(option => option.deaths.is_empty())
+
   Lifespan {
-    births: DaySet.union(options.map(option => option.births)),
-    deaths: DaySet.union(options.map(option => option.deaths)),
+    births: DaySet.of(options.flat_map(option => option.births.spans)),
+    deaths: DaySet.of(options.flat_map(option => option.deaths.spans)),
   }
 }
 

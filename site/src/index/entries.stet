@@ -92,8 +92,9 @@ pub fn entries_of(stones: [Listed]) -> List<Entry> {
     more_entries_keep_families(entries_on(listed, families), entries, families)
   }
 
+  spec unordered = entries
   ordered = in_order(entries)
-  proof more_entries_keep_families(entries, ordered, families)
+  proof more_entries_keep_families(unordered, ordered, families)
   ordered
 }
 
@@ -101,10 +102,9 @@ fn families_in(stones: [Listed]) -> Families {
   Families(stones.flat_map(listed => people.marked_words(listed.stone).flat_map(surnames_of)))
 }
 
-fn in_order(entries: [Entry]) -> List<Entry> {
-  claim is_permutation(result, entries)
-  claim every entry in entries { result.has(entry) }
-  claim every entry in result { entries.has(entry) }
+fn in_order(take entries: List<Entry>) -> List<Entry> {
+  claim every entry in old entries { result.has(entry) }
+  claim every entry in result { (old entries).has(entry) }
 
   entries.sorted_by(
     entry => (polish_order(entry.filing.family), polish_order(entry.person.name(:given_name)))
