@@ -20,11 +20,20 @@ pub type Families { names: Set<Text>, husbands: Map<Text, Text> }
 
 pub fn Families.new(names: [Text]) -> Families {
   // The last one wins, so sorting settles a tie in the same way whichever stone came first.
-  ranked = names.sorted_by(name => (rank_as_husband(name), name[..]))
+  ranked = names
+    .filter(name => not is_second_spelling(name))
+    .sorted_by(name => (rank_as_husband(name), name[..]))
   Families {
     names: Set.of(names),
     husbands: Map.of(ranked, name => (likely_name(stem_of(name)), name)),
   }
+}
+
+// The genitive of Kozioł is Kozła, or else Kozioła. Each keeps its own heading, so if both could
+// have the wives, marking one would take them from the other.
+fn is_second_spelling(name: Str) -> Bool {
+  stem = name.strip_suffix("a") else return false
+  changed(likely_name(stem), irregular_stems) is some(usual_stem) and usual_stem != stem
 }
 
 // A name that may be another's genitive ranks below it: Wróbla below Wróbel, and Kani below Kania.

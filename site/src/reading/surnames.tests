@@ -64,10 +64,11 @@ test "a name in -owy takes nobody from a family that has no form in -owa" {
   expect headings("Borowy Borowie Borówna") == ["Borowy", "Bor"]
 }
 
-test "of two spellings of a genitive, only one has the wives, until the man himself is marked" {
-  expect headings("Kozłowa Koziołowa Kozioła") == ["Kozioła"]
+test "of two spellings of a genitive, only the usual one ever has the wives" {
+  expect headings("Kozłowa Koziołowa Kozioła") == ["Kozioł", "Kozioła"]
   expect headings("Kozłowa Koziołowa Kozioła Kozła") == ["Kozła", "Kozioła"]
   expect headings("Kozłowa Koziołowa Kozioła Kozła Kozioł") == ["Kozioł", "Kozioła", "Kozła"]
+  expect headings("Kądziela Kądzielowa Kania Kaniowa") == ["Kądziela", "Kania"]
 }
 
 test "a heading only shows a second form that's filed under it" {
@@ -155,8 +156,6 @@ test "marking another form of a surname never separates those who were together"
       after = Families(marked + [added])
       var new_headings = Map<Text, Text>()
       for name in marked {
-        // Kozła and Kozioła each keep their own heading, so Kozłowa can't be with both.
-        if [name, added].all(form => form.ends_with("a") and is_among(form, others)) { continue }
         with_the_rest = new_headings.get_or_insert(before.heading(name), after.heading(name))
         expect "{name}, after {added}: {after.heading(name)}"
           == "{name}, after {added}: {with_the_rest}"
