@@ -50,17 +50,12 @@ pub proof fn runs_keep_their_counts(
   counting: Counting,
 ) {
   require least <= count <= most
-  require before.months + (most + 1) * unit.months <= 65_535,
-    before.days + (most + 1) * unit.days <= 65_535
   claim every life: Life {
-    if Age.counted(before, count, count, unit, counting).allows(life) {
-      Age.counted(before, least, most, unit, counting).allows(life)
+    if Age.counted(before, count, count, unit, counting) returns one
+        and Age.counted(before, least, most, unit, counting) returns run
+        and one.allows(life) {
+      run.allows(life)
     }
-  } by {
-    one = Age.counted(before, count, count, unit, counting)
-    run = Age.counted(before, least, most, unit, counting)
-    calendar.anniversaries_are_apart(life.birth, run.from.months, one.from.months, life.custom)
-    calendar.anniversaries_are_apart(life.birth, one.until.months, run.until.months, life.custom)
   }
 }
 
