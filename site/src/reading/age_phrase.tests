@@ -61,3 +61,19 @@ test "nothing is read from an age that says more than is understood" {
   )
   expect summary(text) is none
 }
+
+test "a year of life isn't a year that was lived, wherever its number stands" {
+  expect summary(each("w r. ż. 70", "w roku wieku swego 70")) == "running 70 year"
+}
+
+test "an age whose words point both ways is kept open" {
+  text = each("w wieku 70 roku życia", "w wieku 70 r.ż.", "licząc 70 rok", "wieku swego 70")
+  expect summary(text) == "either 70 year"
+  expect summary("3 mies. życia") == "either 3 month"
+  expect summary("ukończywszy 70 rok życia") == "completed 70 year"
+}
+
+test "a begun unit or a fraction isn't added up as if it were whole" {
+  text = each("w 70 roku życia i 3 miesiące", "żył 2 lata, zm. w 3 miesiącu", "rok i 1,5 mies.")
+  expect summary(text) is none
+}
