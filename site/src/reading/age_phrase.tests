@@ -77,3 +77,55 @@ test "a begun unit or a fraction isn't added up as if it were whole" {
   text = each("w 70 roku życia i 3 miesiące", "żył 2 lata, zm. w 3 miesiącu", "rok i 1,5 mies.")
   expect summary(text) is none
 }
+
+// Ways to say "the Nth year" and the like, written out from Polish grammar. # is the number.
+const begun_units = [
+  "# roku", "# rok", "# r. życia", "# r.ż.", "# roku życia", "# rok życia", "#-ty rok",
+  "# roku wieku swego", "r. ż. #", "roku życia #", "roku wieku swego #", "wieku swego #",
+  "wieku swego # roku", "# wiośnie życia", "# miesiącu", "# miesiąc życia", "# mies. życia",
+  "# tygodniu", "# tydzień", "# tyg. życia", "# dniu życia", "# dzień życia",
+]
+
+// Ways to say "N years" and the like.
+const whole_units = [
+  "# lat", "lat #", "# l.", "# lat życia", "lat życia #", "wieku lat #", "# miesięcy", "# mies.",
+  "# mies. życia", "# tygodni życia", "# tyg. życia", "# dni", "# d. życia", "1 rok", "1 roku",
+  "1 roku życia", "wieku 1 roku", "1 miesiąca życia",
+]
+
+// The first is for a volunteer who marks only the rest.
+const openings = ["", "żył", "ż.", "w wieku", "mając", "licząc", "zmarła w wieku"]
+
+fn carvings(opening: Str, forms: [Str]) -> List<Text> {
+  ["2", "7", "21", "70", "7?"].flat_map(
+    number => forms.map(form => Text("{opening} {form.replace("#", number)}"))
+  )
+}
+
+fn misread(texts: [Text], wrong: Counting) -> List<Text> {
+  texts.filter(text => (phrase_of(text)?.counting else wrong) == wrong)
+}
+
+test "however it's worded, a unit that was only begun is never taken to be complete" {
+  expect misread(carvings(openings[each(0..openings.size)], begun_units), :completed) == []
+  expect misread(carvings(each("w", "zm. w", "żył w"), begun_units), :completed) == []
+}
+
+test "however it's worded, a unit that was completed is never taken to be only begun" {
+  expect misread(carvings(openings[each(0..openings.size)], whole_units), :running) == []
+}
+
+test "several units are read only if each is a whole number of complete ones" {
+  years = carvings(each("żył", "w wieku"), ["# lat", "lat #", "1 rok"])
+  months = ["i w 3 miesiącu", "zm. w 1 mies.", "i 3-ci miesiąc", "i 3 miesiąc"]
+  texts = years.flat_map(start => months.map(end => Text("{start} {end}")))
+    + carvings("zm. w", ["# roku i 3 miesiące", "# r. i 3 mies.", "# roku życia i 3 dni"])
+    + carvings("żył rok i", ["1/# mies.", "1,# mies.", "1-# tygodnie", "1 - # dni"])
+  expect texts.filter(text => phrase_of(text) is not none) == []
+
+  for start in years {
+    for end in ["i 3 miesiące", "i 1 miesiąc", "mies. 3 dni 5", "i 1 dzień"] {
+      expect phrase_of("{start} {end}")?.counting == :completed
+    }
+  }
+}
