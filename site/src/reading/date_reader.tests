@@ -316,3 +316,13 @@ test "wear can't make a date lose its day, even with no year, or with its parts 
 }
 
 test "no text makes the reader panic" (text: Text) { _ = read_date(text) }
+
+test "a dash for a part that's missing isn't taken for a separator" {
+  expect read_date(each("3.–.1912", "3 V 19—")) is none
+}
+
+test "a day that follows its year isn't taken for the month" {
+  expect read_date(each("roku 1912 d. 3/5", "1912 r. dnia 3 ??")) is none
+}
+
+test "a worn poległ isn't taken for October" { expect read_date("p????? 1912") is none }
