@@ -326,3 +326,54 @@ test "a day that follows its year isn't taken for the month" {
 }
 
 test "a worn poległ isn't taken for October" { expect read_date("p????? 1912") is none }
+
+// How a mason or a volunteer may show that something is missing, other than by question marks.
+const gaps = [".", "..", "…", "-", "--", "–", "—", "——", "- -", "*", "**", "_", "__"]
+
+test "however a gap is shown, the range has the carved day or it's unreadable" (
+  carved_day: CarvedDay,
+) {
+  date = calendar.date_of(carved_day)
+  (day, numeral, century) = (date.day, carved_numerals[date.month - 1], date.year / 100)
+  for gap in gaps {
+    var texts: List<Text> = [
+      "{day}.{gap}.{date.year}",
+      "{day}/{gap}/{date.year} r.",
+      "{gap}.{numeral}.{date.year}",
+      "{day} {numeral} {date.year / 10}{gap}",
+    ]
+    if day >= 10 { texts.push("{day / 10}{gap}.{numeral}.{date.year}") }
+
+    // One full stop after two digits only ends the date, as in "3.V.12.".
+    if gap != "." {
+      texts += ["{day} {numeral} {century}{gap}", "{day}.{date.month}.{century}{gap} r."]
+    }
+
+    expect texts.filter(text => loses(text, carved_day)) == []
+  }
+}
+
+test "a year that comes first keeps the carved day, in either order of day and month" (
+  carved_day: CarvedDay,
+  is_worn: [Bool; 4],
+) {
+  date = calendar.date_of(carved_day)
+  (day, month) = (worn_off("{date.day}", is_worn), worn_off("{date.month}", is_worn[2..]))
+  for between in [" ", ", ", " r. ", " d. ", " roku dnia "] {
+    texts = ["/", ".", "-go "].map(sign => Text("{date.year}{between}{day}{sign}{month}"))
+    expect texts.filter(text => loses(text, carved_day)) == []
+  }
+
+  for sign in ["-", ".", "/", " ", ". "] {
+    text = "zm. {date.year}{sign}{month}{sign}{day}"
+    expect (text, read_date(text)?.days.has(carved_day)) == (text, some(true))
+  }
+}
+
+test "however the word before a year is worn, no month of that year is lost" {
+  word = each("zmarła", "poległ", "zginął", "roku", "anno", "obiit", "natus", "nata", "died", "die")
+  for month in every_month {
+    texts = wearings(word).map(opening => Text("{opening} 1912"))
+    expect texts.filter(text => loses(text, calendar.day_of(1912, month, 15))) == []
+  }
+}
