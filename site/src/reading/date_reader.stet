@@ -27,7 +27,9 @@ pub fn read_date(text: Str) -> DateReading? {
   terms = date_terms(text)
   parts = try parts_of(terms.filter(term => not is_among(term, fillers)))
   if parts.day.is_empty() and could_be_the_day(parts.month, terms) { return none }
-  if could_be_cut_elsewhere(parts, text) { return none }
+  if parts.day.is_empty() and could_be_a_filler(parts.month) { return none }
+  if could_be_cut_elsewhere(parts, text) or has_gap(parts, text) { return none }
+  if could_be_day_before_month(parts, terms, text) { return none }
   DateReading { days: try parts.possible_days(), meaning: parts.meaning() }
 }
 
@@ -80,6 +82,39 @@ fn could_be_cut_elsewhere(parts: Parts, text: Str) -> Bool {
     day = joined.first_bytes(cut)
     cut != parts.day.size and is_day(day) and not months_for(joined.trim_prefix(day)).is_empty()
   })
+}
+
+// What's left of "poległ" may spell the start of "październik".
+fn could_be_a_filler(month: Str) -> Bool {
+  not is_number(month) and fillers.words().any(entry => match entry.strip_suffix("-") {
+    some(stem) => could_spell(month.first_bytes(stem.size), stem)
+    none => could_spell(month, entry)
+  })
+}
+
+// Signs may stand for something that's missing, as in "3.–.1912" and "3 V 19—".
+fn has_gap(parts: Parts, text: Str) -> Bool {
+  all_words = words.words_of(text)
+  year_at = all_words.find_last_where(word => word.text.starts_with(parts.year))
+  for at, word in all_words {
+    if not is_day(word.text) { continue }
+    signs = all_words[at + 1..].split_where(next => not words.is_plain_sign(next))[0]
+    is_short_year = parts.year.size == 2 and at == year_at
+    if signs.size > 1 or (is_short_year and signs.any(sign => sign.text is not "." | ",")) {
+      return true
+    }
+  }
+
+  false
+}
+
+// The month follows the year in "1912-05-03", but the day does in "roku 1912 d. 3/5".
+fn could_be_day_before_month(parts: Parts, terms: [Text], text: Str) -> Bool {
+  in_order = [parts.year, parts.month, parts.day]
+  is_number(parts.month)
+    and terms.filter(term => is_number(term)) == in_order
+    and is_full_year(parts.year)
+    and not ["-", "–", ".", "/", " ", ". "].any(sign => text.contains(in_order.join(sign)))
 }
 
 fn is_full_year(term: Str) -> Bool { is_number(term) and term.size == 4 }

@@ -28,13 +28,14 @@ pub fn words_of(text: Str) -> List<Word> {
 // Signs that only separate the parts of a date or an age, or stand for "born" and "died".
 const plain_signs = [".", ",", ":", ";", "/", "-", "–", "—", "*", "+", "†", "✝", "✞"]
 
+pub fn is_plain_sign(word: Word) -> Bool { plain_signs.has(word.text) }
+
 // The words of a date or an age, in lower case and without accents. "1912r." gives "1912" and "r".
 pub fn terms_of(text: Str) -> List<Text> { without_plain_signs(text).flat_map(terms_in) }
 
 pub fn without_plain_signs(text: Str) -> List<Word> {
   // A row of dots or dashes is a gap, as in "3 V 19..", and mustn't pass for a separator.
-  words_of(text.replace("..", "…").replace("--", "…"))
-    .filter(word => not plain_signs.has(word.text))
+  words_of(text.replace("..", "…").replace("--", "…")).filter(word => not is_plain_sign(word))
 }
 
 pub fn terms_in(word: Word) -> List<Text> {
