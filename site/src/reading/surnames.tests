@@ -177,3 +177,12 @@ test "a heading shows its surname and keeps the relatives, whatever else is mark
     expect some_of(relatives, seed).filter(name => families.heading(name) != heading) == []
   }
 }
+
+test "a wife is with her husband, though his name loses or changes a vowel in hers" {
+  expect headings("Sokół Sokołowa Marzec Marcowa Grudzień Grudniowa Majcher Majchrówna")
+    == ["Sokół", "Marzec", "Grudzień", "Majcher"]
+}
+
+test "a wife is found by her husband's name, even if he has no stone" {
+  expect Families(["dudkowa"]).search_forms("dudkowa").has("dudek")
+}
