@@ -1,4 +1,5 @@
 import random
+import text_search
 
 // The different headings that these surnames get, in a cemetery that has no others.
 fn headings(carved: Str) -> List<Text> {
@@ -110,6 +111,11 @@ const declensions = [
   ("kawalec", "kawalcowa kawalcówna kawalcowi", "kawalca"),
   ("chmiel", "chmielowa chmielówna chmielowi chmielów", "chmiela chmieli"),
   ("kowal", "kowalowa kowalówna kowalowi kowalów", "kowala kowali"),
+  ("sokół", "sokołowa sokołówna sokołowi sokołów sokółowa", "sokoła sokołom"),
+  ("marzec", "marcowa marcówna marcowi marców", "marca"),
+  ("grudzień", "grudniowa grudniówna grudniowi grudzieniowa", "grudnia grudzienia"),
+  ("majcher", "majchrowa majchrówna majchrowi majcherowa", "majchra majchera"),
+  ("karp", "karpiowa karpiówna karpiowi karpowa", "karpia karpi"),
   ("iwanow", "iwanowa iwanowej iwanowówna iwanowowi", "iwanowom"),
   ("zaręba", "zaręby zarębina zarębiny zarębinej zarębianka zarębianki zarębów", "zarębie"),
   ("duda", "dudy dudowa dudowej dudówna dudówny dudowie", "dudzie"),
@@ -185,4 +191,55 @@ test "a wife is with her husband, though his name loses or changes a vowel in he
 
 test "a wife is found by her husband's name, even if he has no stone" {
   expect Families(["dudkowa"]).search_forms("dudkowa").has("dudek")
+}
+
+// A man's surname and his wife's, for each way that Polish changes the one to make the other.
+const couples = [
+  ("nowak", "nowakowa"), ("sokół", "sokołowa"), ("bóbr", "bobrowa"), ("mól", "molowa"),
+  ("mróz", "mrozowa"), ("dąb", "dębowa"), ("żołądź", "żołędziowa"), ("jastrząb", "jastrzębiowa"),
+  ("gołąb", "gołębiowa"), ("karp", "karpiowa"), ("żuraw", "żurawiowa"), ("drób", "drobiowa"),
+  ("łoś", "łosiowa"), ("kamień", "kamieniowa"), ("grudzień", "grudniowa"),
+  ("wrzesień", "wrześniowa"), ("sierpień", "sierpniowa"), ("kwiecień", "kwietniowa"),
+  ("styczeń", "styczniowa"), ("kopeć", "kopciowa"), ("łokieć", "łokciowa"), ("dudek", "dudkowa"),
+  ("misiek", "miśkowa"), ("maciek", "maćkowa"), ("staniek", "stańkowa"), ("józiek", "jóźkowa"),
+  ("marzec", "marcowa"), ("lipiec", "lipcowa"), ("kawalec", "kawalcowa"), ("goniec", "gońcowa"),
+  ("wróbel", "wróblowa"), ("grygiel", "gryglowa"), ("paweł", "pawłowa"), ("orzeł", "orłowa"),
+  ("szczygieł", "szczygłowa"), ("kozieł", "kozłowa"), ("kocioł", "kotłowa"),
+  ("majcher", "majchrowa"), ("cukier", "cukrowa"), ("bęben", "bębnowa"), ("lange", "langowa"),
+  ("krauze", "krauzowa"), ("fredro", "fredrowa"), ("duda", "dudowa"),
+]
+
+// The index's search ignores accents, and matches the start of a word.
+fn finds(families: Families, name: Str, typed: Str) -> Bool {
+  families.search_forms(name)
+    .any(form => text_search.fold(form).starts_with(text_search.fold(typed)))
+}
+
+test "however his name changes, a man's wife and daughter are under it, and search finds both" {
+  everyone = Families(couples.flat_map(((man, wife)) => [Text(man), wife]))
+  (man, wife) = couples[each(0..couples.size)]
+  daughter = "{wife.trim_suffix("owa")}ówna"
+  for families in [Families([man, wife, daughter]), everyone] {
+    expect [families.heading(wife), families.heading(daughter)]
+      == [capitalized(man), capitalized(man)]
+    expect finds(families, man, wife) and finds(families, wife, man)
+  }
+}
+
+test "however his name changes, a wife who's alone in the cemetery is found by it" {
+  unfound = couples.filter(((man, wife)) => not finds(Families([wife]), wife, man))
+  expect unfound == []
+}
+
+test "both forms of any adjective are one family, and each finds the other" {
+  (man, woman) = each(
+    ("cichy", "cicha"),
+    ("długi", "długa"),
+    ("wielki", "wielka"),
+    ("średni", "średnia"),
+    ("tani", "tania"),
+    ("kowalski", "kowalska"),
+  )
+  expect headings("{man} {woman}") == ["{capitalized(man)} / {capitalized(woman)}"]
+  expect finds(Families([man]), man, woman) and finds(Families([woman]), woman, man)
 }
