@@ -238,7 +238,8 @@ pub fn Entry.carved_name(self) -> Text {
 
 // The names without Polish letters, for someone who searches from a foreign keyboard.
 pub fn Entry.search_terms(self) -> Text {
-  text_search.fold("{@person.name(:given_name)} {@filing.search_forms.join(" ")}".trim())
+  folded = text_search.fold("{@person.name(:given_name)} {@filing.search_forms.join(" ")}")
+  Set.of(folded.words().list().map(term => Text(term))).keys().join(" ")
 }
 
 // What a reader should know before relying on this entry.

@@ -18,14 +18,24 @@ pub fn surnames_in(text: Str) -> List<Text> {
 // the `likely_name` that their wives would otherwise be filed under.
 pub type Families { names: Set<Text>, husbands: Map<Text, Text> }
 
+// A surname, and a stem that its wives may have.
+data Candidate { name: Text, stem: Text, rank: Int, is_usual: Bool }
+
 pub fn Families.new(names: [Text]) -> Families {
+  distinct_names = Set.of(names)
+  var candidates = List<Candidate>()
+  for name in distinct_names {
+    if is_second_spelling(name) { continue }
+    for at, stem in stems_of(name) {
+      candidates.push(Candidate { rank: rank_as_husband(name), is_usual: at == 0, name, stem })
+    }
+  }
+
   // The last one wins, so sorting settles a tie in the same way whichever stone came first.
-  ranked = names
-    .filter(name => not is_second_spelling(name))
-    .sorted_by(name => (rank_as_husband(name), name[..]))
+  candidates.sort_by(it => (it.rank, it.is_usual, it.name[..]))
   Families {
-    names: Set.of(names),
-    husbands: Map.of(ranked, name => (likely_name(stem_of(name)), name)),
+    names: distinct_names,
+    husbands: Map.of(candidates, it => (likely_name(it.stem), it.name)),
   }
 }
 
@@ -52,30 +62,37 @@ pub fn Families.heading(self, name: Str) -> Text {
 // The marked name in -a that's filed under this one. Cichy and Cicha can't be told from Zaręby and
 // Zaręba, where it's the name in -a that people look for.
 fn Families.paired_with(self, base: Str) -> Text? {
-  other = try @relative(base, "y i", "a")
-  if @base_form(other) == base { other } else { none }
+  [@relative(base, "y i", "a"), @relative(base, "i", "ia")]
+    .filter_map(other => other)
+    .first_where(other => @base_form(other) == base)
 }
 
 // The forms that someone might search for this surname by, whether or not any stone has them.
 pub fn Families.search_forms(self, name: Str) -> List<Text> {
   base = @base_form(name)
   if ski_stem(base) is some(stem) { return ["{stem}ki", "{stem}ka", "{stem}cy"] }
-  if without_ending(base, "y i") is some(stem) {
-    if @paired_with(base) is none { return [base, "{stem}a"] }
-    return [base, "{stem}a", "{stem}ina", "{stem}owa"]
+  if @names.has(base) and without_ending(base, "y i") is some(stem) {
+    if @paired_with(base) is some(other) {
+      return [base, other, "{stem}ina", "{stem_of(other)}owa"]
+    }
+
+    // Długi gives Długa, but Średni gives Średnia.
+    return [base, if without_ending(base, "y ki gi") is none { "{base}a" } else { "{stem}a" }]
   }
 
   stem = stem_of(base)
 
   // A name in -a may be an adjective such as Cicha, or a noun such as Zaręba.
   if base.ends_with("a") { return [base, "{stem}y", "{stem}ina", "{stem}owa"] }
-  [base, "{stem}owa", "{stem}ówna", "{stem}owie"]
+  men: List<Text> = if @names.has(base) { [base] } else { [base] + possible_husbands(stem) }
+  men + stems_of(base).flat_map(it => [Text("{it}owa"), "{it}ówna", "{it}owie"])
 }
 
 // A name is filed wherever its relative is, so a name that moves takes its family along.
 fn Families.base_form(self, name: Str) -> Text {
   if ski_stem(name) is some(stem) { return "{stem}ki" }
   if @relative(name, adjective_endings, "y i") is some(adjective) { return @base_form(adjective) }
+  if @relative(name, "ia", "i") is some(soft_adjective) { return @base_form(soft_adjective) }
   if @relative(name, endings_for_nouns_in_a, "a") is some(noun) { return @base_form(noun) }
   if @family_stem(name) is some(stem) {
     if @husband(stem) is some(husband) { return @base_form(husband) }
@@ -164,6 +181,50 @@ const shortened_stems = [
 
 fn stem_of(name: Str) -> Text {
   changed(name, irregular_stems) else (changed(name, shortened_stems) else name)
+}
+
+// Only some names with these endings change so: Majcher gives Majchrowa, but Miller Millerowa.
+const occasional_stems = [
+  ("dzień", "dni"), ("sień", "śni"), ("ień", "ni"), ("eń", "ni"), ("ieć", "ci"), ("eć", "ci"),
+  ("rzec", "rc"), ("siek", "śk"), ("ciek", "ćk"), ("ziek", "źk"), ("niek", "ńk"), ("ieł", "ł"),
+  ("cioł", "tł"), ("ier", "r"), ("er", "r"), ("en", "n"), ("b", "bi"), ("p", "pi"), ("w", "wi"),
+  ("nde", "nd"), ("nge", "ng"), ("nke", "nk"), ("auze", "auz"),
+]
+
+// Every stem that a wife's form of this name may have, with the usual one first. A vowel may change
+// too, as Sokół gives Sokołowa, and Dąb Dębowa.
+fn stems_of(name: Str) -> List<Text> {
+  var stems: List<Text> = [stem_of(name)]
+  if name.ends_with("ów") { return stems }
+  for form in [name, with_last_vowel(with_last_vowel(name, "ó", "o"), "ą", "ę")] {
+    for stem in [stem_of(form), changed(form, occasional_stems) else stem_of(form)] {
+      if not stems.has(stem) { stems.push(stem) }
+    }
+  }
+
+  stems
+}
+
+// The names that a wife's stem may have come from. Nobody is filed by these, since they're guesses.
+fn possible_husbands(stem: Str) -> List<Text> {
+  var names: List<Text> = ["{stem}a"]
+  for (ending, short) in shortened_stems[..] + occasional_stems {
+    start = stem.strip_suffix(short) else continue
+    seam = [start.char_list().last(), ending.char_list().first()].filter_map(letter => letter)
+    if not short.is_empty() and not seam.all(is_vowel) { names.push(start + ending) }
+  }
+
+  plain = likely_name(stem).trim_suffix("i")
+  nasal = with_last_vowel(plain, "ę", "ą")
+  if nasal != plain { names.push(nasal) }
+  names
+}
+
+// The name with its last vowel changed, if that's `from` and a consonant follows it.
+fn with_last_vowel(name: Str, from: Str, to: Str) -> Text {
+  at = name.bytes.find_last_bytes(from) else return name
+  (start, end) = (name.first_bytes(at), name.last_bytes(name.size - at - from.size))
+  if end.is_empty() or end.chars.any(is_vowel) { name } else { start + to + end }
 }
 
 fn changed(name: Str, changes: [(Str, Str)]) -> Text? {
