@@ -243,3 +243,5 @@ test "both forms of any adjective are one family, and each finds the other" {
   expect headings("{man} {woman}") == ["{capitalized(man)} / {capitalized(woman)}"]
   expect finds(Families([man]), man, woman) and finds(Families([woman]), woman, man)
 }
+
+test "the I of I voto isn't a family" { expect headings("Nowak I voto Sowa") == ["Nowak", "Sowa"] }
