@@ -245,3 +245,10 @@ test "both forms of any adjective are one family, and each finds the other" {
 }
 
 test "the I of I voto isn't a family" { expect headings("Nowak I voto Sowa") == ["Nowak", "Sowa"] }
+
+test "however two surnames are joined, they're the only two that are found" {
+  counts = ["", "I", "II", "III", "1", "1o", "1-o", "1°", "1mo", "2-do", "primo", "tertio"]
+  joins = counts[..].flat_map(count => [Text("{count} voto"), "{count} v."])
+    + ["z", "z d.", "zd.", "z domu", "ur.", "urodzona", "i", "oraz", "vel", "de domo", "-"]
+  expect joins.filter(join => surnames_in("Nowak {join} Sowa") != ["nowak", "sowa"]) == []
+}
