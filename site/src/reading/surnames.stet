@@ -4,13 +4,17 @@ import unicode
 import ./words { is_among, words_of }
 
 // Words that go with a surname but aren't one, as in "z domu Nowak" or "primo voto Kowalska".
-const particles = "z ze d domu de domo von vel nee née primo secundo voto v o rodzina rodziny"
+const particles = """
+  z ze d zd domu de domo ur urodzona nee née von vel oraz rodzina rodziny
+  voto v primo secundo tertio i ii iii o mo do
+  """
 
 // The surnames in some marked words. A double name has two.
 pub fn surnames_in(text: Str) -> List<Text> {
   words_of(unicode.lower(unicode.nfc(text)))
     .map(word => word.text)
-    .filter(name => name.chars.any(unicode.is_letter) and not is_among(name, particles))
+    .filter(name => name.chars.any(unicode.is_letter))
+    .filter(name => not name[0].is_digit() and not is_among(name, particles))
 }
 
 // Some endings can only be undone by finding a relative. Zarębina is the wife of a Zaręba, but
