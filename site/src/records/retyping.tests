@@ -43,3 +43,15 @@ test "marks stay on their words whatever is typed between them, or taken out aga
   expect marks_of(longer) == marks_of(jan)
   expect retyped(longer, jan.inscription) == jan
 }
+
+test "a mark doesn't take in a line that's typed above it and begins alike" {
+  stone =
+    marked_stone("Anna\nz Żaków\n3.V.1912", [(0, :maiden_name, "z Żaków"), (0, :death, "3.V.1912")])
+  expect marks_of(retyped(stone, "Anna\nz Nowaków\nz Żaków\n3.V.1912")) == marks_of(stone)
+  expect marks_of(retyped(stone, "Anna\nz Żaków\n3.I.1850\n3.V.1912")) == marks_of(stone)
+}
+
+test "deleting one person's date doesn't unmark the next person's" {
+  stone = marked_stone("3 V 1850\n3 V 1912", [(0, :death, "3 V 1850"), (1, :death, "3 V 1912")])
+  expect marks_of(retyped(stone, "3 V 1912")) == ["1 death 3 V 1912"]
+}
