@@ -1,3 +1,4 @@
+import random
 import ./stone { marked_stone, marks_of }
 
 const jan = marked_stone("Jan Żak zm. 19?2 żył lat 70", [
@@ -54,4 +55,40 @@ test "a mark doesn't take in a line that's typed above it and begins alike" {
 test "deleting one person's date doesn't unmark the next person's" {
   stone = marked_stone("3 V 1850\n3 V 1912", [(0, :death, "3 V 1850"), (1, :death, "3 V 1912")])
   expect marks_of(retyped(stone, "3 V 1912")) == ["1 death 3 V 1912"]
+}
+
+// These begin alike, end alike, and have each other's words in them.
+const phrases = [
+  "3 V 1850", "3 V 1912", "3 VI 1912", "3.V.1912", "3.I.1850", "żył lat 70", "żył lat 7",
+  "żył 2 lata", "z Żaków", "z Nowaków", "Jan Józef", "Jan Maria",
+]
+
+// A stone with these phrases, each marked for its own person and given a reading.
+fn stone_of(numbers: [Size], between: Str, marked: [Size]) -> Stone {
+  var stone = Stone { person_count: phrases.size }
+  for person in numbers {
+    start = stone.inscription.size
+    passage = Passage { start, end: start + phrases[person].size }
+    stone.inscription += "{phrases[person]}{between}"
+    if marked.has(person) {
+      stone.marks.push(Mark { person, kind: :death, passage, read_as: "reading {person}" })
+    }
+  }
+
+  stone
+}
+
+test "whichever phrases are typed in or deleted, the rest keep their marks and readings" (
+  seed: u64,
+  is_kept: [Bool; 5],
+) {
+  var order = List.filled_by(phrases.size, i => Size(i)), shuffler = random.new(seed)
+  shuffler.shuffle(edit order)
+  all = order[..5]
+  kept = List.filled_by(5, i => i).filter(i => is_kept[i]).map(i => all[i])
+  for between in ["\n", " ", " r.\nzm. "] {
+    (short, long) = (stone_of(kept, between, kept), stone_of(all, between, all))
+    expect retyped(long, short.inscription) == short
+    expect retyped(short, long.inscription) == stone_of(all, between, kept)
+  }
 }
