@@ -25,7 +25,7 @@ pub fn retyped(stone: Stone, inscription: Str) -> Stone {
   }
 
   (before, after) = (words_of(stone.inscription), words_of(inscription))
-  changes = changes_between(before, after)
+  changes = changes_between(before, after, intact_phrases(stone.marks, before, after))
   var marks = List<Mark>()
   for mark in stone.marks {
     passage = moved(mark.passage, changes) else continue
@@ -51,15 +51,49 @@ fn moved(passage: Passage, changes: [Change]) -> Passage? {
   Passage { start: (try words.first()).start, end: (try words.last()).end }
 }
 
-fn changes_between(before: [Word], after: [Word]) -> List<Change> {
+fn texts_of(words: [Word]) -> List<Text> { words.map(word => word.text) }
+
+// The marked phrases that the new text still has, from the longest to the shortest.
+fn intact_phrases(marks: [Mark], before: [Word], after: [Word]) -> List<List<Text>> {
+  typed = texts_of(after)
+  marks
+    .map(mark => texts_of(before.filter(word => mark.passage.covers(word))))
+    .filter(phrase => phrase.size > 1 and has_phrase(typed, phrase))
+    .sorted_by(phrase => -phrase.size)
+}
+
+fn has_phrase(texts: [Text], phrase: [Text]) -> Bool {
+  for at in 0..texts.size {
+    if texts[at..].starts_with(phrase) { return true }
+  }
+
+  false
+}
+
+// The words one by one, except that each of these phrases stays in one piece.
+fn in_pieces(words: [Word], phrases: [List<Text>]) -> List<List<Word>> {
+  texts = texts_of(words)
+  var pieces = List<List<Word>>(), at = 0
+  while at < words.size {
+    size = phrases.first_where(phrase => texts[at..].starts_with(phrase))?.size else 1
+    pieces.push(words[at..at + size])
+    at += size
+  }
+
+  pieces
+}
+
+// Phrases are compared whole, or the "z" of "z Żaków" could be matched with that of a new line.
+fn changes_between(before: [Word], after: [Word], phrases: [List<Text>]) -> List<Change> {
+  (old_pieces, new_pieces) = (in_pieces(before, phrases), in_pieces(after, phrases))
   var changes = List<Change>(), open = Change {}
-  for step in diff.items(before.map(word => word.text), after.map(word => word.text)) {
+  for step in diff.items(old_pieces.map(it => texts_of(it)), new_pieces.map(it => texts_of(it))) {
     match step {
-      :removed(i) => open.before.push(before[i])
-      :added(j) => open.after.push(after[j])
+      :removed(i) => open.before += old_pieces[i]
+      :added(j) => open.after += new_pieces[j]
       :same(i, j) => {
         changes += replace(edit open, Change {}).word_by_word()
-        changes.push(Change { before: [before[i]], after: [after[j]] })
+        changes += Change { before: old_pieces[i], after: new_pieces[j] }.word_by_word()
       }
     }
   }
