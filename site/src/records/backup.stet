@@ -17,9 +17,11 @@ pub fn read_backup(text: Str) -> Backup? { json.try_decode<Backup>(text) }
 // The stones that aren't here already. One that differs at all is added beside the other version,
 // so nobody's work is overwritten. Each keeps its number, unless that's taken.
 pub fn Backup.new_stones(self, here: [Stone]) -> List<Stone> {
-  // Every stone that isn't here arrives, with nothing changed but its number.
-  claim result.map(unnumbered)
-    == @stones.map(unnumbered).filter(it => not here.map(unnumbered).has(it))
+  // Afterward there are as many stones of each kind as in the backup, unless more were here.
+  claim every wanted: Stone {
+    copies(here, wanted) + copies(result, wanted)
+      == max(copies(here, wanted), copies(@stones, wanted))
+  }
 
   known = Set.of(here.map(unnumbered))
   var taken = Set.of(here.map(it => it.number)), spare: u32 = 1
@@ -31,6 +33,11 @@ pub fn Backup.new_stones(self, here: [Stone]) -> List<Stone> {
   }
 
   added
+}
+
+// How many of these stones are the same as this one, apart from their numbers.
+spec fn copies(stones: [Stone], wanted: Stone) -> Int {
+  stones.count(it => Stone { ..it, number: 0 } == Stone { ..wanted, number: 0 })
 }
 
 fn unnumbered(numbered: Stone) -> Stone {

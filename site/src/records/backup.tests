@@ -22,3 +22,20 @@ test "one number that's taken doesn't change all those after it" {
   expect Backup { stones }.new_stones([Stone { inscription: "Jan" }]).map(it => it.number)
     == [4, 2, 3]
 }
+
+type Few = u32 where it <= 7
+
+fn graves(numbers: [Few], prefix: Str) -> List<Stone> {
+  Set.of(numbers).keys().map(number => Stone { number, inscription: "{prefix} {number}" })
+}
+
+test "a number changes only if it's taken here, and no two stones end up with the same" (
+  ours: List<Few>,
+  theirs: List<Few>,
+) {
+  (here, stones) = (graves(ours, "Ours"), graves(theirs, "Theirs"))
+  added = Backup { stones }.new_stones(here)
+  expect added.map(it => it.inscription) == stones.map(it => it.inscription)
+  expect stones.filter(it => not ours.has(it.number) and not added.has(it)) == []
+  expect Set.of((here + added).map(it => it.number)).size == here.size + added.size
+}
