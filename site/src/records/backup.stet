@@ -23,11 +23,38 @@ pub fn Backup.new_stones(self, here: [Stone]) -> List<Stone> {
       == max(copies(here, wanted), copies(@stones, wanted))
   }
 
-  known = Set.of(here.map(unnumbered))
+  // Two graves may have the same words, so each stone here accounts for only one in the backup.
+  var unmatched = Map<Stone, Int>(), added = List<Stone>()
+  for at, known in here {
+    invariant every wanted: Stone {
+      (unmatched.get(unnumbered(wanted)) else 0) == copies(here[..at], wanted)
+    }
+
+    unmatched.get_or_insert(unnumbered(known), 0) += 1
+  }
+
+  for at, offered in @stones {
+    invariant every wanted: Stone {
+      surplus = copies(here, wanted) - copies(@stones[..at], wanted)
+      (unmatched.get(unnumbered(wanted)) else 0) == max(surplus, 0)
+        and copies(added, wanted) == max(-surplus, 0)
+    }
+
+    edit count = unmatched.get_or_insert(unnumbered(offered), 0)
+    if count > 0 { count -= 1 } else { added.push(offered) }
+  }
+
+  renumbered(added, here)
+}
+
+// A stone whose number is taken gets one that no other has, here or among these.
+fn renumbered(take added: List<Stone>, here: [Stone]) -> List<Stone> {
+  claim result.map(unnumbered) == (old added).map(unnumbered)
+
+  wanted = Set.of(added.map(it => it.number))
   var taken = Set.of(here.map(it => it.number)), spare: u32 = 1
-  var added = @stones.filter(it => not known.has(unnumbered(it)))
   for edit newcomer in added {
-    while taken.has(spare) { spare += 1 }
+    while taken.has(spare) or wanted.has(spare) { spare += 1 }
     if taken.has(newcomer.number) { newcomer.number = spare }
     taken.add(newcomer.number)
   }
@@ -37,7 +64,7 @@ pub fn Backup.new_stones(self, here: [Stone]) -> List<Stone> {
 
 // How many of these stones are the same as this one, apart from their numbers.
 spec fn copies(stones: [Stone], wanted: Stone) -> Int {
-  stones.count(it => Stone { ..it, number: 0 } == Stone { ..wanted, number: 0 })
+  stones.map(unnumbered).count_of(unnumbered(wanted))
 }
 
 fn unnumbered(numbered: Stone) -> Stone {
