@@ -99,3 +99,10 @@ test "an adjective's two forms are one family, and lookalikes stay apart" (seed:
     == ["Bor: Bor", "Borowy / Borowa: Borowa, Borowy"]
   expect families_of(["Wilek", "Wilk", "Wilkowa"], seed) == ["Wilek: Wilek", "Wilk: Wilk, Wilkowa"]
 }
+
+test "a reading that can't be read is exported, and the carved words aren't blamed for it" {
+  var stone = marked_stone("1850", [(0, :birth, "1850")])
+  stone.interpret(stone.marks[0], "1850 lub 1856", false)
+  expect index_of([stone])[0].notes()
+    == ["Born “1850” is read as “1850 lub 1856”, which can't be read."]
+}
