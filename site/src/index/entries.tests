@@ -106,3 +106,14 @@ test "a reading that can't be read is exported, and the carved words aren't blam
   expect index_of([stone])[0].notes()
     == ["Born “1850” is read as “1850 lub 1856”, which can't be read."]
 }
+
+test "whatever a volunteer has said of a mark is in its note, beside the carved words" {
+  (kind, carved) = (Kind.all[each(0..Kind.all.size)], each("1850", "18?0", "lat 7", "około"))
+  (reading, is_set_aside) = (each("", "1856", "lat 8", "nie wiem"), each(false, true))
+  var stone = marked_stone(carved, [(0, kind, carved)])
+  stone.interpret(stone.marks[0], reading, is_set_aside)
+  note = index_of([stone])[0].notes().join(" ")
+  expect note.contains("is read as “{reading}”") == not reading.is_empty()
+  expect note.contains("is set aside") == is_set_aside
+  expect note.is_empty() or note.starts_with("{kind.label} “{carved}”")
+}
