@@ -253,13 +253,17 @@ fn side_by_side(contradiction: people.Contradiction) -> Text {
 }
 
 fn note_on(finding: Finding) -> Text? {
-  if finding.mark.is_set_aside { return "{quoted(finding)} is set aside." }
-  if finding.is_unreadable() { return "{quoted(finding)} can't be read." }
-  if not finding.mark.read_as.is_empty() {
-    return "{quoted(finding)} is read as “{finding.mark.read_as}”."
+  reading = finding.mark.read_as
+  subject: Text = if reading.is_empty() {
+    quoted(finding)
+  } else {
+    "{quoted(finding)} is read as “{reading}”, which"
   }
 
-  if finding.carved.has('?') { "{quoted(finding)} is worn." } else { none }
+  if finding.mark.is_set_aside { return "{subject} is set aside." }
+  if finding.is_unreadable() { return "{subject} can't be read." }
+  if not reading.is_empty() { return "{quoted(finding)} is read as “{reading}”." }
+  if finding.carved.has('?') { "{subject} is worn." } else { none }
 }
 
 fn quoted(finding: Finding) -> Text { "{finding.mark.kind.label} “{finding.carved}”" }
