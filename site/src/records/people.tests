@@ -76,3 +76,15 @@ test "two ages that leave a birth but no death are a contradiction" {
     == ["15 I 1900, żył 1 miesiąc, żył 29 dni"]
   expect alone(clues + [(:birth, "15 II 1900")]).contradictions.is_empty()
 }
+
+fn hints(clues: [(Kind, Str)]) -> List<Text> {
+  alone(clues).contradictions.flat_map(it => it.parties.map(party => party.hint))
+}
+
+test "a hint doesn't seem to agree with the clue that it's about" {
+  expect hints([(:birth, "3 V 18?2"), (:death, "3 V 1912"), (:age, "żył lat 75")]) == [
+    "The others give 4 May 1836 – 3 May 1837.",
+    "The others give 3 May 1877 – 2 May 1968, with gaps.",
+    "",
+  ]
+}
