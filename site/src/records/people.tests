@@ -88,3 +88,23 @@ test "a hint doesn't seem to agree with the clue that it's about" {
     "",
   ]
 }
+
+type Digit = Int where 0 <= it <= 9
+type Years = Int where 0 <= it <= 110
+
+test "a hint gives only ages that rule the carved one out, and owns up to any gaps" (
+  digit: Digit,
+  years: Years,
+  has_months: Bool,
+) {
+  age: Text = if has_months { "żył lat {years} mies. 3" } else { "żył lat {years}" }
+  for birth in ["3 V 18?{digit}", "3 V 18{digit}?", "3 V {1912 - years}", "?3 V 18{digit}2"] {
+    clues = [(Kind.birth, birth[..]), (:death, "13 V 1912"), (Kind.age, age[..])]
+    [_, on_death, on_age] = hints(clues) else continue
+    has_gaps = alone([clues[0], clues[2]]).lifespan.deaths.spans.size > 1
+    expect on_death.ends_with("with gaps.") == has_gaps
+
+    ages = on_age.trim_suffix(".").words().list().filter_map(word => word.to_int())
+    expect ages.is_empty() or years < ages[0] or ages[ages.size - 1] < years
+  }
+}
