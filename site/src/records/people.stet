@@ -1,6 +1,6 @@
 // Works out what a stone's marks say about each of its people.
 import unicode
-import ../dates/ages { Life }
+import ../dates/ages { Age, Life, Period }
 import ../dates/contradictions { Evidence, clues_of, is_impossible }
 import ../dates/lifespan { Clue, Lifespan, all_allow, narrow }
 import ../reading/age_reader { read_age }
@@ -226,11 +226,15 @@ fn hint_for(piece: Evidence, group: [Evidence]) -> Text? {
   if group.size < 3 { return none }
   others = narrow(clues_of(group.filter(other => other.mark_id != piece.mark_id)))
   match piece.clue {
-    :born(_) => "The others give {wording.range_text(others.births)}."
-    :died(_) => "The others give {wording.range_text(others.deaths)}."
-    :aged(_) if group.count(other => other.clue is :aged(_)) == 1 => {
-      age = wording.age_text(try others.births.range(), try others.deaths.range())
-      "The dates give an age of {age}."
+    :born(_) => "The others give {wording.summary(others.births)}."
+    :died(_) => "The others give {wording.summary(others.deaths)}."
+    :aged(readings) if group.count(other => other.clue is :aged(_)) == 1 => {
+      (least, most) = wording.ages_between(try others.births.range(), try others.deaths.range())
+
+      // The carved age may lie in a gap between these, or be wrong by less than a year.
+      given = Age.counted(Period {}, u16(least), u16(most), :year, :completed)
+      if readings.any(reading => reading.overlap(given) is not none) { return none }
+      "The dates give an age of {least}{if least == most { "" } else { " to {most}" }}."
     }
     :aged(_) => none
   }

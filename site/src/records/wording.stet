@@ -57,7 +57,7 @@ pub fn range_text(days: DaySet) -> Text {
   }
 }
 
-// A range for the index, which has no room to list what's in it.
+// A range for a place that has no room to list what's in it.
 pub fn summary(days: DaySet) -> Text {
   match days.spans.size {
     0 => "No date fits"
@@ -67,10 +67,8 @@ pub fn summary(days: DaySet) -> Text {
 }
 
 // The youngest and the oldest that someone with these dates could have been, in full years.
-pub fn age_text(births: Span, deaths: Span) -> Text {
-  least = max(0, full_years(births.last, deaths.first))
-  most = full_years(births.first, deaths.last)
-  if least == most { "{most}" } else { "{least} to {most}" }
+pub fn ages_between(births: Span, deaths: Span) -> (Int, Int) {
+  (max(0, full_years(births.last, deaths.first)), full_years(births.first, deaths.last))
 }
 
 fn full_years(birth: Day, death: Day) -> Int {
