@@ -108,3 +108,8 @@ test "a hint gives only ages that rule the carved one out, and owns up to any ga
     expect ages.is_empty() or years < ages[0] or ages[ages.size - 1] < years
   }
 }
+
+test "61 days aren't two months in July and August" {
+  clues = [(Kind.birth, "1 VII 1900"), (:age, "żył 2 miesiące"), (:age, "żył 61 dni")]
+  expect alone(clues + [(:death, "31 VIII 1900")]).contradictions.size == 1
+}
