@@ -66,3 +66,40 @@ test "both ends of each range are dates that trying every pair also finds" (
   expect found.deaths.range()
     == DaySet.of(lives.map(life => Span { first: life.death, last: life.death })).range()
 }
+
+type Months = u16 where 1 <= it <= 14
+type Slip = Int where -4 <= it <= 4
+type DayOfYear = Int where 0 <= it <= 365
+
+fn only(day: Day) -> DaySet { DaySet.of([Span { first: day, last: day }]) }
+
+// After the 28th, each age is allowed its own custom, so a day more may be kept.
+fn up_to_28th(days: [Day]) -> List<Day> { days.filter(day => calendar.date_of(day).day <= 28) }
+
+test "from an exact date, two ages in different units allow just the days that both do" (
+  offset: DayOfYear,
+  months: Months,
+  slip: Slip,
+  is_in_weeks: Bool,
+  countings: [Counting; 2],
+) {
+  days = u16(months * 487 / 16 + slip)
+  (count, unit) = if is_in_weeks { (days / 7, Unit.week) } else { (days, Unit.day) }
+  ages = [
+    Age.counted(Period {}, months, months, :month, countings[0]),
+    Age.counted(Period {}, count, count, unit, countings[1]),
+  ]
+  clues = ages.map(age => Clue.aged([age]))
+  known = day_of(1896, 1, 1) + offset
+  nearby = List.filled_by(1000, i => Day(known - 500 + i))
+
+  births = nearby.filter(birth => allow(ages, Life { birth, death: known, custom: :last_day }))
+  expect up_to_28th(each_day(narrow(clues + [:died(only(known))]).births)) == up_to_28th(births)
+
+  if calendar.date_of(known).day <= 28 {
+    deaths = nearby.filter(death => allow(ages, Life { birth: known, death, custom: :last_day }))
+    expect each_day(narrow(clues + [:born(only(known))]).deaths) == deaths
+  }
+}
+
+fn allow(ages: [Age], life: Life) -> Bool { ages.all(age => age.allows(life)) }
