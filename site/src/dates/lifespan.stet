@@ -40,8 +40,25 @@ pub fn narrow(clues: [Clue]) -> Lifespan {
   // Nobody has a birth but no death, or a death but no birth.
   claim result.births.is_empty() == result.deaths.is_empty()
 
-  carved = carved_dates(clues)
-  any_of(possible_ages(clues).map(age => carved.at_age(age)))
+  var found = carved_dates(clues).at_any_age(possible_ages(clues))
+  if clues.count(clue => clue is :aged(_)) <= 1 { return found }
+
+  // Whether 2 months or 61 days is longer depends on the dates, so each age is applied again.
+  for clue in clues {
+    if clue is :aged(readings) { found = found.at_any_age(readings) }
+  }
+
+  found
+}
+
+fn Lifespan.at_any_age(self, ages: [Age]) -> Lifespan {
+  claim every life: Life {
+    if @has(life) and ages.any(age => age.allows(life)) { result.has(life) }
+  }
+
+  claim result.births.is_empty() == result.deaths.is_empty()
+
+  any_of(ages.map(age => @at_age(age)))
 }
 
 fn any_of(options: [Lifespan]) -> Lifespan {

@@ -111,5 +111,10 @@ test "a hint gives only ages that rule the carved one out, and owns up to any ga
 
 test "61 days aren't two months in July and August" {
   clues = [(Kind.birth, "1 VII 1900"), (:age, "żył 2 miesiące"), (:age, "żył 61 dni")]
-  expect alone(clues + [(:death, "31 VIII 1900")]).contradictions.size == 1
+  groups = alone(clues + [(:death, "31 VIII 1900")]).contradictions
+  expect groups.map(it => it.parties.map(party => party.finding.carved).join(", ")).sorted() == [
+    "1 VII 1900, 31 VIII 1900, żył 2 miesiące",
+    "1 VII 1900, żył 2 miesiące, żył 61 dni",
+    "31 VIII 1900, żył 2 miesiące, żył 61 dni",
+  ]
 }
