@@ -1,5 +1,5 @@
 import test_tabs { css, open_tab, wait }
-import ./steps { add_stone, mark, marked_words, ranges }
+import ./steps { add_stone, mark, marked_words, open_unmarked_stone, ranges }
 
 with test_tabs
 
@@ -60,4 +60,15 @@ test "deleting asks first, and the examples don't come back" {
 
   tab.reload()
   expect tab.is_visible("There are no stones yet. Press New stone, and type what's carved on it.")
+}
+
+test "a place that's being typed doesn't go on to another stone when its own is deleted" {
+  (tab, other) = (open_unmarked_stone(), open_unmarked_stone())
+  tab.type("Where the stone is", "B-")
+  wait(1s)
+  other.click("Delete stone")
+  other.click("Delete")
+  wait(1s)
+  tab.press("7")
+  expect tab.texts(css(".stones strong")) == ["Example: a shared stone", "Example: a mason's slip"]
 }
