@@ -1,5 +1,5 @@
 import test_tabs { css, open_tab, wait }
-import ./steps { add_stone, mark, marked_words, open_unmarked_stone, ranges }
+import ./steps { add_stone, mark, marked_words, open_unmarked_stone, ranges, word }
 
 with test_tabs
 
@@ -71,4 +71,21 @@ test "a place that's being typed doesn't go on to another stone when its own is 
   wait(1s)
   tab.press("7")
   expect tab.texts(css(".stones strong")) == ["Example: a shared stone", "Example: a mason's slip"]
+}
+
+test "wherever the focus is when another tab deletes the stone, no key changes another's words or marks" {
+  (tab, other) = (open_tab("/"), open_unmarked_stone())
+  before = (tab.texts(css(".stones li"))[..2].list(), marked_words(tab))
+  tab.click("Example: one to try")
+  match each("place", "inscription", "word") {
+    "place" => tab.focus("Where the stone is")
+    "inscription" => tab.click("Edit text")
+    else => tab.click(word("ŁĘCKA"))
+  }
+
+  other.click("Delete stone")
+  other.click("Delete")
+  wait(1s)
+  for key in ["7", "s", "x", "backspace", "p"] { tab.press(key) }
+  expect (tab.texts(css(".stones li")), marked_words(tab)) == before
 }
