@@ -33,6 +33,7 @@ pub view Workbench() {
 view Toolbar(listed: Listed) {
   <div class="toolbar">
     <input
+      key={listed.id}
       aria-label="Where the stone is"
       placeholder="Section, row and grave"
       value={listed.stone.place}
