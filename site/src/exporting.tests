@@ -1,13 +1,7 @@
-import test_tabs { BrowserTab, css, open_tab }
-import ./steps { add_stone, import_file, mark, ranges }
+import test_tabs { css, open_tab }
+import ./steps { add_stone, download, import_file, mark, ranges }
 
 with test_tabs
-
-fn download(tab: BrowserTab, choice: Str) -> Text {
-  tab.click("Export")
-  tab.click(choice)
-  tab.downloads().last()?.text() else panic("nothing was downloaded")
-}
 
 test "the table has the inscription as it was typed, with a warning if it looks like a formula" {
   tab = open_tab("/")

@@ -19,6 +19,16 @@ pub fn open_unmarked_stone() -> BrowserTab {
   tab
 }
 
+pub fn open_empty_cemetery() -> BrowserTab {
+  tab = open_tab("/")
+  for _ in 0..3 {
+    tab.click("Delete stone")
+    tab.click("Delete")
+  }
+
+  tab
+}
+
 pub fn add_stone(tab: BrowserTab, inscription: Str) {
   tab.click("New stone")
   tab.paste("Inscription", inscription)
@@ -28,4 +38,10 @@ pub fn add_stone(tab: BrowserTab, inscription: Str) {
 pub fn import_file(tab: BrowserTab, name: Str, text: Str) {
   tab.add_file(name, "application/json", text.bytes)
   tab.type(css("input[type=file]"), name)
+}
+
+pub fn download(tab: BrowserTab, choice: Str) -> Text {
+  tab.click("Export")
+  tab.click(choice)
+  tab.downloads().last()?.text() else panic("nothing was downloaded")
 }

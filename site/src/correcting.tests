@@ -1,0 +1,58 @@
+import test_tabs { BrowserTab, css }
+import ./steps { add_stone, download, mark, open_empty_cemetery, ranges }
+
+with test_tabs
+
+fn warnings(tab: BrowserTab) -> List<Text> { tab.texts(css(".tool-tray .warning")) }
+
+// Jan's death is carved as 3 May and read as 8 May, and his inscription is open for typing.
+fn open_reread_death() -> BrowserTab {
+  tab = open_empty_cemetery()
+  add_stone(tab, "Jan zm. 3 V 1912")
+  mark(tab, "3", "1912", "Died")
+  tab.click("Change how 3 V 1912 is read")
+  tab.type("Read as", "8 V 1912")
+  tab.click("Save")
+  tab.click("Edit text")
+  tab
+}
+
+test "a line break between a mark's words keeps its reading" {
+  tab = open_reread_death()
+  tab.type("Inscription", "Jan zm. 3 V\n1912")
+  expect warnings(tab) == [] and ranges(tab)[1] == "8 May 1912"
+
+  table = download(tab, "Index as a table (CSV)")
+  expect table.ends_with(",\"Jan zm. 3 V\n1912\"\r\n")
+  expect table.contains("Died “3 V\n1912” is read as “8 V 1912”.")
+}
+
+test "changing a mark's words warns that its reading is lost, until they're typed back or undone" {
+  tab = open_reread_death()
+  tab.type("Inscription", "Jan zm. 3 V 1913")
+  expect warnings(tab) == ["Because of this edit, 1 mark lost its reading."]
+  expect ranges(tab)[1] == "3 May 1913"
+
+  if each(false, true) { tab.click("Undo") } else { tab.type("Inscription", "Jan zm. 3 V 1912") }
+  expect warnings(tab) == [] and ranges(tab)[1] == "8 May 1912"
+}
+
+test "a clue stays set aside when it's spaced anew, and comes back with a warning when it's changed" {
+  tab = open_empty_cemetery()
+  add_stone(tab, "ur. 19 III 1831 zm. 2 XI 1893 żył lat 72")
+  mark(tab, "19", "1831", "Born")
+  mark(tab, "2", "1893", "Died")
+  mark(tab, "żył", "72", "Age")
+  tab.click("Change how 19 III 1831 is read")
+  tab.click("Set this clue aside, so that it doesn't narrow the dates")
+  tab.click("Save")
+  tab.click("Edit text")
+
+  tab.type("Inscription", "ur. 19  III 1831 zm. 2 XI 1893 żył lat 72")
+  expect warnings(tab) == [] and tab.texts(css(".set-aside .kind")) == ["Born"]
+  expect ranges(tab)[0] == "3 Nov 1820 – 2 Nov 1821"
+
+  tab.type("Inscription", "ur. 19  III 1832 zm. 2 XI 1893 żył lat 72")
+  expect warnings(tab) == ["Because of this edit, 1 mark is no longer set aside."]
+  expect tab.texts(css(".contradiction .kind")) == ["Born", "Died", "Age"]
+}
