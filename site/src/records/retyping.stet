@@ -6,6 +6,11 @@ import ./stone { Mark, Passage, Stone, carved }
 // Some words of the old text, and those that took their place. Either may be empty.
 data Change { before: List<Word> = [], after: List<Word> = [] }
 
+// The words that a mark covers, without the spaces and line breaks between them.
+spec fn wording_of(mark: Mark, inscription: Str) -> [Text] {
+  words_of(inscription).filter(word => mark.passage.covers(word)).map(word => word.text)
+}
+
 // A mark is dropped if there's no telling which of the new words are its own.
 pub fn retyped(stone: Stone, inscription: Str) -> Stone {
   claim result == Stone { ..stone, inscription, marks: result.marks }
@@ -15,12 +20,11 @@ pub fn retyped(stone: Stone, inscription: Str) -> Stone {
     stone.marks.any(
       former => former.person == mark.person
         and former.kind == mark.kind
-        and if carved(stone.inscription, words_of(stone.inscription), former.passage)
-            == carved(inscription, words_of(inscription), mark.passage) {
-              mark.read_as == former.read_as and mark.is_set_aside == former.is_set_aside
-            } else {
-              mark.read_as == "" and not mark.is_set_aside
-            }
+        and if wording_of(former, stone.inscription) == wording_of(mark, inscription) {
+          mark.read_as == former.read_as and mark.is_set_aside == former.is_set_aside
+        } else {
+          mark.read_as == "" and not mark.is_set_aside
+        }
     )
   }
 

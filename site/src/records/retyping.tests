@@ -92,3 +92,30 @@ test "whichever phrases are typed in or deleted, the rest keep their marks and r
     expect retyped(short, long.inscription) == stone_of(all, between, kept)
   }
 }
+
+type Gap = space | spaces | tab | line | windows_line | blank_line | hard_space
+
+table spacing(gap: Gap) -> Str {
+  :space        => " "
+  :spaces       => "   "
+  :tab          => "\t"
+  :line         => "\n"
+  :windows_line => "\r\n"
+  :blank_line   => " \n\n "
+  :hard_space   => "\u{a0}"
+}
+
+test "however the words are spaced, each mark keeps its reading and stays set aside" (
+  gaps: [Gap; 7],
+  is_set_aside: Bool,
+) {
+  all = List.filled_by(phrases.size, i => Size(i))
+  var stone = stone_of(all, "\n", all), respaced = ""
+  for edit mark in stone.marks { mark.is_set_aside = is_set_aside }
+  for at, word in words_of(stone.inscription) { respaced += word.text + spacing(gaps[at % 7]) }
+
+  corrected = retyped(stone, respaced)
+  expect corrected.marks.map(mark => (mark.read_as, mark.is_set_aside))
+    == stone.marks.map(mark => (mark.read_as, is_set_aside))
+  expect retyped(corrected, stone.inscription) == stone
+}
