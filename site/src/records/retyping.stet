@@ -1,7 +1,7 @@
 // Keeps the marks on their words when an inscription is corrected.
 import diff
 import ../reading/words { Word, words_of }
-import ./stone { Mark, Passage, Stone, carved }
+import ./stone { Mark, Passage, Stone }
 
 // Some words of the old text, and those that took their place. Either may be empty.
 data Change { before: List<Word> = [], after: List<Word> = [] }
@@ -33,7 +33,7 @@ pub fn retyped(stone: Stone, inscription: Str) -> Stone {
   var marks = List<Mark>()
   for mark in stone.marks {
     passage = moved(mark.passage, changes) else continue
-    is_same = carved(stone.inscription, before, mark.passage) == carved(inscription, after, passage)
+    is_same = texts_under(mark.passage, before) == texts_under(passage, after)
 
     // What the volunteer made of the old words mustn't hide the new ones.
     marks.push(
@@ -57,11 +57,15 @@ fn moved(passage: Passage, changes: [Change]) -> Passage? {
 
 fn texts_of(words: [Word]) -> List<Text> { words.map(word => word.text) }
 
+fn texts_under(passage: Passage, words: [Word]) -> List<Text> {
+  texts_of(words.filter(word => passage.covers(word)))
+}
+
 // The marked phrases that the new text still has, from the longest to the shortest.
 fn intact_phrases(marks: [Mark], before: [Word], after: [Word]) -> List<List<Text>> {
   typed = texts_of(after)
   marks
-    .map(mark => texts_of(before.filter(word => mark.passage.covers(word))))
+    .map(mark => texts_under(mark.passage, before))
     .filter(phrase => phrase.size > 1 and has_phrase(typed, phrase))
     .sorted_by(phrase => -phrase.size)
 }

@@ -119,3 +119,9 @@ test "however the words are spaced, each mark keeps its reading and stays set as
     == stone.marks.map(mark => (mark.read_as, is_set_aside))
   expect retyped(corrected, stone.inscription) == stone
 }
+
+test "splitting or joining a mark's words loses its reading, though only spaces were typed" {
+  stone = stone_of([1], "", [1])
+  corrected = retyped(stone, each("3 V 19 12", "3 V1912", "3V 19 12"))
+  expect corrected.marks.map(mark => mark.read_as) == [""]
+}
