@@ -1,6 +1,6 @@
 import test_tabs { BrowserTab, css }
 import ./records/backup { Backup, write_backup }
-import ./records/stone { Kind, marked_stone }
+import ./records/retyping { Edit, dated_stone, inscription_after, losses_after }
 import ./steps { add_stone, download, import_file, mark, open_empty_cemetery, ranges }
 
 with test_tabs
@@ -59,62 +59,29 @@ test "a clue stays set aside when it's spaced anew, and comes back with a warnin
   expect tab.texts(css(".contradiction .kind")) == ["Born", "Died", "Age"]
 }
 
-// What can be done to the words of a mark.
-type Edit = leave | respace | alter | split | join | extend | delete
-
-fn edited(phrase: Str, how: Edit) -> Text {
-  match how {
-    :leave => phrase
-    :respace => phrase.replace(" ", " \n")
-    :alter => phrase.replace("19", "18")
-    :split => phrase.replace("19", "19 ")
-    :join => phrase.replace(" ", "")
-    :extend => phrase.replace(" ", " r. ")
-    :delete => ""
-  }
-}
-
-// Each marked date, its reading, and whether it's set aside.
-const dates = [
-  ("I 1901", "", false), ("V 1902", "1912", false), ("X 1903", "", true), ("XI 1904", "1914", true),
-]
-
-fn inscription_after(edits: [Edit]) -> Text {
-  List.filled_by(dates.size, at => "{edited(dates[at].0, edits[at])};").join("")
-}
-
-test "whatever is done to each mark's words, the warnings count just what was lost" (
-  edits: [Edit; 4],
-) {
+test "whatever is done to each mark's words, the warnings count just what was lost" {
   set_time_limit(120s)
-  original = inscription_after([Edit.leave; 4])
-  var stone = marked_stone(original, dates.map(date => (Size(0), Kind.death, date.0)))
-  for at, (_, reading, is_set_aside) in dates {
-    stone.interpret(copy stone.marks[at], reading, is_set_aside)
-  }
-
   tab = open_empty_cemetery()
-  import_file(tab, "stone.json", write_backup(Backup { stones: [stone] }))
+  import_file(tab, "stone.json", write_backup(Backup { stones: [dated_stone()] }))
   tab.click("Edit text")
 
-  var removed = 0, readings = 0, set_aside = 0
-  for at, (_, reading, is_set_aside) in dates {
-    if edits[at] == :delete { removed += 1 }
-    if edits[at] is :leave | :respace | :delete { continue }
-    if not reading.is_empty() { readings += 1 }
-    if is_set_aside { set_aside += 1 }
+  // Each edit is made to all of the marks at once, and then to each beside other edits.
+  for stride in [0, 2] {
+    for first in 0..Edit.all.size {
+      edits = List.filled_by(4, at => Edit.all[(first + at * stride) % Edit.all.size])
+      lost = losses_after(edits)
+      tab.type("Inscription", inscription_after(edits))
+      expect warnings(tab)
+        == [
+          "This edit removed the words of {lost.marks.with_noun("mark", "marks")}.",
+          "Because of this edit, {lost.readings.with_noun("mark lost its reading", "marks lost their readings")}.",
+          "Because of this edit, {lost.set_aside.with_noun("mark is", "marks are")} no longer set aside.",
+        ].filter(warning => not warning.contains(" 0 "))
+    }
   }
 
-  tab.type("Inscription", inscription_after(edits))
-  expect warnings(tab)
-    == [
-      "This edit removed the words of {removed.with_noun("mark", "marks")}.",
-      "Because of this edit, {readings.with_noun("mark lost its reading", "marks lost their readings")}.",
-      "Because of this edit, {set_aside.with_noun("mark is", "marks are")} no longer set aside.",
-    ].filter(warning => not warning.contains(" 0 "))
-
-  tab.type("Inscription", original)
+  tab.type("Inscription", dated_stone().inscription)
   expect warnings(tab) == []
-    and tab.texts(css(".findings .read-as")) == ["read as 1912", "read as 1914"]
+  expect tab.texts(css(".findings .read-as")) == ["read as 1912", "read as 1914"]
   expect tab.texts(css(".set-aside .carved")) == ["X 1903", "XI 1904"]
 }

@@ -11,12 +11,21 @@ spec fn wording_of(mark: Mark, inscription: Str) -> [Text] {
   words_of(inscription).filter(word => mark.passage.covers(word)).map(word => word.text)
 }
 
+spec fn readings_in(marks: [Mark]) -> Int { marks.count(mark => mark.read_as != "") }
+spec fn set_aside_in(marks: [Mark]) -> Int { marks.count(mark => mark.is_set_aside) }
+
+// How many marks a correction dropped, and how many of the rest lost their reading, or are no
+// longer set aside.
+pub data Losses { marks: Int = 0, readings: Int = 0, set_aside: Int = 0 }
+pub data Correction { stone: Stone, losses: Losses }
+
 // A mark is dropped if there's no telling which of the new words are its own.
-pub fn retyped(stone: Stone, inscription: Str) -> Stone {
-  claim result == Stone { ..stone, inscription, marks: result.marks }
+pub fn retyped(stone: Stone, inscription: Str) -> Correction {
+  spec kept = result.stone.marks
+  claim result.stone == Stone { ..stone, inscription, marks: result.stone.marks }
 
   // A mark never passes to another person or kind, and keeps its reading only with its words.
-  claim every mark in result.marks {
+  claim every mark in kept {
     stone.marks.any(
       former => former.person == mark.person
         and former.kind == mark.kind
@@ -28,24 +37,42 @@ pub fn retyped(stone: Stone, inscription: Str) -> Stone {
     )
   }
 
+  // Whatever has gone is counted, either by itself or as a mark that was dropped.
+  claim result.losses.marks == stone.marks.size - kept.size
+  claim 0
+    <= readings_in(stone.marks) - readings_in(kept) - result.losses.readings
+    <= result.losses.marks
+  claim 0
+    <= set_aside_in(stone.marks) - set_aside_in(kept) - result.losses.set_aside
+    <= result.losses.marks
+
   (before, after) = (words_of(stone.inscription), words_of(inscription))
   changes = changes_between(before, after, intact_phrases(stone.marks, before, after))
-  var marks = List<Mark>()
-  for mark in stone.marks {
-    passage = moved(mark.passage, changes) else continue
-    is_same = texts_under(mark.passage, before) == texts_under(passage, after)
+  var marks = List<Mark>(), losses = Losses {}
+  for at, mark in stone.marks {
+    invariant 0
+      <= readings_in(stone.marks[..at]) - readings_in(marks) - losses.readings
+      <= losses.marks
+    invariant 0
+      <= set_aside_in(stone.marks[..at]) - set_aside_in(marks) - losses.set_aside
+      <= losses.marks
 
-    // What the volunteer made of the old words mustn't hide the new ones.
-    marks.push(
-      if is_same {
-        Mark { ..mark, passage }
-      } else {
-        Mark { person: mark.person, kind: mark.kind, passage }
-      }
-    )
+    passage = moved(mark.passage, changes) else {
+      losses.marks += 1
+      continue
+    }
+
+    if texts_under(mark.passage, before) == texts_under(passage, after) {
+      marks.push(Mark { ..mark, passage })
+    } else {
+      // What the volunteer made of the old words mustn't hide the new ones.
+      marks.push(Mark { person: mark.person, kind: mark.kind, passage })
+      if not mark.read_as.is_empty() { losses.readings += 1 }
+      if mark.is_set_aside { losses.set_aside += 1 }
+    }
   }
 
-  Stone { ..stone, inscription, marks }
+  Correction { stone: Stone { ..stone, inscription, marks }, losses }
 }
 
 fn moved(passage: Passage, changes: [Change]) -> Passage? {

@@ -1,29 +1,30 @@
 import random
-import ./stone { marked_stone, marks_of }
+import ./stone { Kind, marked_stone, marks_of }
 
 const jan = marked_stone("Jan Żak zm. 19?2 żył lat 70", [
   (0, :given_name, "Jan"), (0, :surname, "Żak"), (0, :death, "19?2"), (0, :age, "żył lat 70"),
 ])
 
 test "marks stay on their words when others are typed around them" {
-  expect marks_of(retyped(jan, "Ś.P.\nJan Żak\nzm. 19?2 r.\nżył lat 70\nPokój")) == marks_of(jan)
+  expect marks_of(retyped(jan, "Ś.P.\nJan Żak\nzm. 19?2 r.\nżył lat 70\nPokój").stone)
+    == marks_of(jan)
 }
 
 test "a mark follows a correction of its own words" {
-  expect marks_of(retyped(jan, "Józef Żuk zm. 1912 żył lat około 71"))
+  expect marks_of(retyped(jan, "Józef Żuk zm. 1912 żył lat około 71").stone)
     == ["0 given_name Józef", "0 surname Żuk", "0 death 1912", "0 age żył lat około 71"]
 }
 
 test "a mark goes when its words do" {
-  expect marks_of(retyped(jan, "Anna zm. 19?2")) == ["0 death 19?2"]
-  expect retyped(jan, "").marks.is_empty()
+  expect marks_of(retyped(jan, "Anna zm. 19?2").stone) == ["0 death 19?2"]
+  expect retyped(jan, "").stone.marks.is_empty()
 }
 
 test "a volunteer's reading lasts only as long as the words that it's about" {
   var stone = copy jan
   stone.interpret(stone.marks[2], "1902", true)
-  expect retyped(stone, "† " + stone.inscription).marks[2].read_as == "1902"
-  expect retyped(stone, stone.inscription.replace("?", "1")).marks[2] == jan.marks[2]
+  expect retyped(stone, "† " + stone.inscription).stone.marks[2].read_as == "1902"
+  expect retyped(stone, stone.inscription.replace("?", "1")).stone.marks[2] == jan.marks[2]
 }
 
 // Words that aren't on Jan's stone.
@@ -40,21 +41,21 @@ test "marks stay on their words whatever is typed between them, or taken out aga
   additions: [Addition; 5],
 ) {
   [a, b, c, d, e] = additions.map(text_of) else panic("there are five")
-  longer = retyped(jan, "{a}Jan{b}Żak{c}zm. 19?2{d}żył lat 70{e}")
+  longer = retyped(jan, "{a}Jan{b}Żak{c}zm. 19?2{d}żył lat 70{e}").stone
   expect marks_of(longer) == marks_of(jan)
-  expect retyped(longer, jan.inscription) == jan
+  expect retyped(longer, jan.inscription).stone == jan
 }
 
 test "a mark doesn't take in a line that's typed above it and begins alike" {
   stone =
     marked_stone("Anna\nz Żaków\n3.V.1912", [(0, :maiden_name, "z Żaków"), (0, :death, "3.V.1912")])
-  expect marks_of(retyped(stone, "Anna\nz Nowaków\nz Żaków\n3.V.1912")) == marks_of(stone)
-  expect marks_of(retyped(stone, "Anna\nz Żaków\n3.I.1850\n3.V.1912")) == marks_of(stone)
+  expect marks_of(retyped(stone, "Anna\nz Nowaków\nz Żaków\n3.V.1912").stone) == marks_of(stone)
+  expect marks_of(retyped(stone, "Anna\nz Żaków\n3.I.1850\n3.V.1912").stone) == marks_of(stone)
 }
 
 test "deleting one person's date doesn't unmark the next person's" {
   stone = marked_stone("3 V 1850\n3 V 1912", [(0, :death, "3 V 1850"), (1, :death, "3 V 1912")])
-  expect marks_of(retyped(stone, "3 V 1912")) == ["1 death 3 V 1912"]
+  expect marks_of(retyped(stone, "3 V 1912").stone) == ["1 death 3 V 1912"]
 }
 
 // These begin alike, end alike, and have each other's words in them.
@@ -88,8 +89,8 @@ test "whichever phrases are typed in or deleted, the rest keep their marks and r
   kept = List.filled_by(5, i => i).filter(i => is_kept[i]).map(i => all[i])
   for between in ["\n", " ", " r.\nzm. "] {
     (short, long) = (stone_of(kept, between, kept), stone_of(all, between, all))
-    expect retyped(long, short.inscription) == short
-    expect retyped(short, long.inscription) == stone_of(all, between, kept)
+    expect retyped(long, short.inscription).stone == short
+    expect retyped(short, long.inscription).stone == stone_of(all, between, kept)
   }
 }
 
@@ -114,14 +115,67 @@ test "however the words are spaced, each mark keeps its reading and stays set as
   for edit mark in stone.marks { mark.is_set_aside = is_set_aside }
   for at, word in words_of(stone.inscription) { respaced += word.text + spacing(gaps[at % 7]) }
 
-  corrected = retyped(stone, respaced)
+  corrected = retyped(stone, respaced).stone
   expect corrected.marks.map(mark => (mark.read_as, mark.is_set_aside))
     == stone.marks.map(mark => (mark.read_as, is_set_aside))
-  expect retyped(corrected, stone.inscription) == stone
+  expect retyped(corrected, stone.inscription).stone == stone
 }
 
 test "splitting or joining a mark's words loses its reading, though only spaces were typed" {
   stone = stone_of([1], "", [1])
-  corrected = retyped(stone, each("3 V 19 12", "3 V1912", "3V 19 12"))
+  corrected = retyped(stone, each("3 V 19 12", "3 V1912", "3V 19 12")).stone
   expect corrected.marks.map(mark => mark.read_as) == [""]
+}
+
+// What can be done to the words of a mark.
+pub type Edit = leave | respace | alter | split | join | extend | delete
+
+fn edited(phrase: Str, how: Edit) -> Text {
+  match how {
+    :leave => phrase
+    :respace => phrase.replace(" ", " \n")
+    :alter => phrase.replace("19", "18")
+    :split => phrase.replace("19", "19 ")
+    :join => phrase.replace(" ", "")
+    :extend => phrase.replace(" ", " r. ")
+    :delete => ""
+  }
+}
+
+// Each marked date, its reading, and whether it's set aside.
+const dates = [
+  ("I 1901", "", false), ("V 1902", "1912", false), ("X 1903", "", true), ("XI 1904", "1914", true),
+]
+
+pub fn inscription_after(edits: [Edit]) -> Text {
+  List.filled_by(dates.size, at => "{edited(dates[at].0, edits[at])};").join("")
+}
+
+pub fn dated_stone() -> Stone {
+  var stone = marked_stone(
+    inscription_after([Edit.leave; 4]),
+    dates.map(date => (Size(0), Kind.death, date.0)),
+  )
+  for at, (_, reading, is_set_aside) in dates {
+    stone.interpret(copy stone.marks[at], reading, is_set_aside)
+  }
+
+  stone
+}
+
+// A mark that's deleted counts only as that, whatever else it had.
+pub fn losses_after(edits: [Edit]) -> Losses {
+  var lost = Losses {}
+  for at, (_, reading, is_set_aside) in dates {
+    if edits[at] == :delete { lost.marks += 1 }
+    if edits[at] is :leave | :respace | :delete { continue }
+    if not reading.is_empty() { lost.readings += 1 }
+    if is_set_aside { lost.set_aside += 1 }
+  }
+
+  lost
+}
+
+test "whatever is done to each mark's words, just what was lost is counted" (edits: [Edit; 4]) {
+  expect retyped(dated_stone(), inscription_after(edits)).losses == losses_after(edits)
 }

@@ -2,7 +2,7 @@
 import storage
 import extra/undo
 import ../records/people { people_on }
-import ../records/retyping { retyped }
+import ../records/retyping { Losses, retyped }
 import ../records/stone { Listed, Stone }
 import ./cemetery
 
@@ -19,12 +19,12 @@ pub var is_transcribing = false
 // What this tab last saved, by which a change from elsewhere is noticed.
 var last_saved: Listed? = none
 
-// The stone as it was when this run of typing began. Marks are always moved from there, so one
-// whose words are deleted and typed again comes back.
-var before_typing: Stone? = none
+// A run of typing, with the stone as it was when that began. Marks are always moved from there, so
+// whatever is lost comes back when its words are typed again.
+data Typing { before: Stone, losses: Losses = Losses {} }
 
-pub live lost_marks =
-  @before_typing.map(before => before.marks.size - @open_stone.marks.size) else 0
+var typing: Typing? = none
+pub live losses = @typing?.losses else Losses {}
 
 var history = undo.History<Stone>.new()
 pub live can_undo = @history.can_undo()
@@ -36,7 +36,7 @@ task forget_the_past {
 
   if @current == @last_saved { return }
   @last_saved = none
-  @before_typing = none
+  @typing = none
   @history.clear()
 }
 
@@ -57,7 +57,7 @@ pub fn start_new_stone() {
 
 pub fn set_transcribing(is_on: Bool) {
   @is_transcribing = is_on
-  @before_typing = none
+  @typing = none
   if is_on { Window.focus("inscription") }
 }
 
@@ -65,25 +65,28 @@ pub fn change(make_change: fn(edit Stone)) {
   var changed = copy @open_stone
   make_change(edit changed)
   if changed == @open_stone { return }
-  @before_typing = none
+  @typing = none
   @history.record(@open_stone)
   save(changed)
 }
 
 pub fn undo_step() {
   var restored = copy @open_stone
-  @before_typing = none
+  @typing = none
   if @history.undo(edit restored) { save(restored) }
 }
 
 pub fn redo_step() {
   var restored = copy @open_stone
-  @before_typing = none
+  @typing = none
   if @history.redo(edit restored) { save(restored) }
 }
 
 pub fn type_inscription(text: Str) {
-  save(Stone { ..retyped(begin_typing(), text), place: @open_stone.place })
+  before = begin_typing()
+  correction = retyped(before, text)
+  @typing = Typing { before, losses: correction.losses }
+  save(Stone { ..correction.stone, place: @open_stone.place })
 }
 
 pub fn type_place(place: Str) {
@@ -93,9 +96,9 @@ pub fn type_place(place: Str) {
 
 // A whole run of typing is one step to undo.
 fn begin_typing() -> Stone {
-  if @before_typing is some(before) { return before }
+  if @typing is some(typing) { return typing.before }
   @history.record(@open_stone)
-  @before_typing = @open_stone
+  @typing = Typing { before: @open_stone }
   @open_stone
 }
 

@@ -1,15 +1,14 @@
 // The tools for typing an inscription on a keyboard that has no Polish letters.
 import browser
+import ../records/retyping { Losses }
 import ../state/desk
 
 const letters = "ąćęłńóśźż?ĄĆĘŁŃÓŚŹŻ†"
 
 pub view TypingBar() {
   <div class="tool-tray">
-    if desk.lost_marks > 0 {
-      <p class="alert warning" role="status">
-        "This edit removed the words of {desk.lost_marks.with_noun("mark", "marks")}."
-      </p>
+    for warning in warnings_about(desk.losses) {
+      <p class="alert warning" role="status">{warning}</p>
     }
     <div class="letters" role="group" aria-label="Polish letters" lang="pl">
       for letter in letters.char_list() {
@@ -25,6 +24,25 @@ pub view TypingBar() {
       "Mark the names and dates"
     </button>
   </div>
+}
+
+fn warnings_about(losses: Losses) -> List<Text> {
+  var warnings = List<Text>()
+  if losses.marks > 0 {
+    warnings.push("This edit removed the words of {losses.marks.with_noun("mark", "marks")}.")
+  }
+
+  if losses.readings > 0 {
+    lost = losses.readings.with_noun("mark lost its reading", "marks lost their readings")
+    warnings.push("Because of this edit, {lost}.")
+  }
+
+  if losses.set_aside > 0 {
+    marks_are = losses.set_aside.with_noun("mark is", "marks are")
+    warnings.push("Because of this edit, {marks_are} no longer set aside.")
+  }
+
+  warnings
 }
 
 fn insert(letter: Str) {
