@@ -1,5 +1,5 @@
 import test_tabs { css, open_tab }
-import ./steps { add_stone, download, import_file, mark, ranges }
+import ./steps { add_stone, add_surnames, download, families_shown, import_file, mark, ranges }
 
 with test_tabs
 
@@ -26,13 +26,9 @@ test "the web page has each family once, with dates and inscriptions" {
 
 test "a dedication is filed with its family, as it's carved, in the index and in both exports" {
   tab = open_tab("/")
-  for surname in ["Wróblowi", "Zaręby", "Zarębina", "Zaręba"] {
-    add_stone(tab, surname)
-    mark(tab, surname, surname, "Surname")
-  }
-
+  add_surnames(tab, ["Wróblowi", "Zaręby", "Zarębina", "Zaręba"])
   tab.click("Index")
-  expect tab.texts(css("td [aria-expanded]"))
+  expect families_shown(tab)
     == ["(No surname) 1", "Łęcki / Łęcka 2", "Wróbel 4", "Zaręby / Zaręba 3"]
 
   table = download(tab, "Index as a table (CSV)")

@@ -1,4 +1,5 @@
 import test_tabs { BrowserTab, css, in_row, open_tab, wait }
+import ./steps { add_surnames, download, families_shown, open_empty_cemetery }
 
 with test_tabs
 
@@ -20,6 +21,25 @@ test "a family is found by any form of its name, with or without Polish letters"
   expect names_found(tab, "Search names", "Wróblowa")
     == ["Helenka Wróblówna", "Józef Wróbel", "ZOFIA ŁĘCCY z Wróblów"]
   expect names_found(tab, "Search names", "Nowak").is_empty()
+}
+
+test "a wife in -ina is found by her husband's name, and joins him once he's marked" {
+  tab = open_empty_cemetery()
+  add_surnames(tab, ["Dudzina", "Zarębina", "Kalina"])
+  tab.click("Index")
+  expect families_shown(tab) == ["Dudzina 1", "Kalina 1", "Zarębina 1"]
+  expect names_found(tab, "Search names", "Duda") == ["Dudzina"]
+  expect names_found(tab, "Search names", "Zaręba") == ["Zarębina"]
+  expect names_found(tab, "Search names", "Zareba") == ["Zarębina"]
+
+  tab.click("Stones")
+  add_surnames(tab, ["Duda"])
+  tab.click("Index")
+  expect families_shown(tab) == ["Duda 2", "Kalina 1", "Zarębina 1"]
+  expect names_found(tab, "Search names", "Duda") == ["Dudzina", "Duda"]
+  expect names_found(tab, "Search names", "Dudzina") == ["Dudzina", "Duda"]
+  expect download(tab, "Index as a table (CSV)").contains("\nDuda,surname,,Dudzina,")
+  expect download(tab, "Index as a web page (HTML)").contains(">Dudzina</h3>")
 }
 
 test "a year finds those who could have died in it, and those whose clues can't say" {

@@ -35,6 +35,17 @@ pub fn add_stone(tab: BrowserTab, inscription: Str) {
   tab.click("Mark the names and dates")
 }
 
+// Each surname gets a stone of its own.
+pub fn add_surnames(tab: BrowserTab, surnames: [Str]) {
+  for surname in surnames {
+    add_stone(tab, surname)
+    mark(tab, surname, surname, "Surname")
+  }
+}
+
+// Each heading in the index, with how many people are under it.
+pub fn families_shown(tab: BrowserTab) -> List<Text> { tab.texts(css("td [aria-expanded]")) }
+
 pub fn import_file(tab: BrowserTab, name: Str, text: Str) {
   tab.add_file(name, "application/json", text.bytes)
   tab.type(css("input[type=file]"), name)

@@ -117,3 +117,29 @@ test "whatever a volunteer has said of a mark is in its note, beside the carved 
   expect note.contains("is set aside") == is_set_aside
   expect note.is_empty() or note.starts_with("{kind.label} “{carved}”")
 }
+
+test "a wife or a daughter is filed with a man in -a, though his last consonant changes" (
+  seed: u64,
+) {
+  surnames: List<Text> = [
+    "Duda", "Dudzina", "Dudzianka", "Sikora", "Sikorzyny", "Sikorzanka", "Mucha", "Muszyna",
+  ]
+  expect families_of(surnames, seed) == [
+    "Duda: Duda, Dudzianka, Dudzina",
+    "Mucha: Mucha, Muszyna",
+    "Sikora: Sikora, Sikorzanka, Sikorzyny",
+  ]
+}
+
+test "a wife moves to a surname that needs no change" (seed: u64) {
+  expect families_of(["Kubała", "Kubalina"], seed) == ["Kubała: Kubalina, Kubała"]
+  expect families_of(["Kubała", "Kubalina", "Kubala"], seed)
+    == ["Kubala: Kubala, Kubalina", "Kubała: Kubała"]
+}
+
+test "a wife in -yna stays with her husband when both their genitives are marked" (seed: u64) {
+  expect families_of(["Sroka", "Sroczyna", "Sroczanka"], seed)
+    == ["Sroka: Sroczanka, Sroczyna, Sroka"]
+  expect families_of(["Sroka", "Sroczyna", "Sroczanka", "Sroki", "Sroczyny"], seed)
+    == ["Sroki / Sroka: Sroczanka, Sroczyna, Sroczyny, Sroka, Sroki"]
+}
