@@ -118,9 +118,12 @@ const declensions = [
   ("karp", "karpiowa karpiówna karpiowi karpowa", "karpia karpi"),
   ("iwanow", "iwanowa iwanowej iwanowówna iwanowowi", "iwanowom"),
   ("zaręba", "zaręby zarębina zarębiny zarębinej zarębianka zarębianki zarębów", "zarębie"),
-  ("duda", "dudy dudowa dudowej dudówna dudówny dudowie", "dudzie"),
+  ("duda", "dudy dudowa dudowej dudówna dudówny dudowie dudzina dudziny", "dudzie"),
   ("sójka", "sójki sójkowa sójkówna", "sójce"),
-  ("kania", "kaniowa kaniówna kaniów", "kani"),
+  ("kania", "kaniowa kaniówna kaniów kanina kaniny kaninej kanianka", "kani kaninie"),
+  ("kmita", "kmity kmicina kmiciny kmicinej kmicianka kmicianki kmitowa", "kmicie"),
+  ("sroka", "sroki sroczyna sroczyny sroczynej sroczanka sroczanki sroków", "sroce"),
+  ("mucha", "muchy muszyna muszyny muszynej muszanka muszanki muchówna", "musze"),
   ("laska", "laski laskowa laskówna", "lasce"),
   ("kalina", "kaliny kalinowa kalinówna", "kalinie"),
   ("sowa", "sowy sowina sowiny sowianka sowianki", "sowie"),
@@ -251,4 +254,89 @@ test "however two surnames are joined, they're the only two that are found" {
   joins = counts[..].flat_map(count => [Text("{count} voto"), "{count} v."])
     + ["z", "z d.", "zd.", "z domu", "ur.", "urodzona", "i", "oraz", "vel", "de domo", "-"]
   expect joins.filter(join => surnames_in("Nowak {join} Sowa") != ["nowak", "sowa"]) == []
+}
+
+// A man in -a, with his genitive, his wife and his daughter, written out from Polish grammar.
+const households = [
+  ("zaręba", "zaręby", "zarębina", "zarębianka"),
+  ("kosa", "kosy", "kosina", "kosianka"),
+  ("duda", "dudy", "dudzina", "dudzianka"),
+  ("wojda", "wojdy", "wojdzina", "wojdzianka"),
+  ("kmita", "kmity", "kmicina", "kmicianka"),
+  ("sikora", "sikory", "sikorzyna", "sikorzanka"),
+  ("wojtyła", "wojtyły", "wojtylina", "wojtylanka"),
+  ("mała", "mały", "malina", "malanka"),
+  ("sroka", "sroki", "sroczyna", "sroczanka"),
+  ("pliszka", "pliszki", "pliszczyna", "pliszczanka"),
+  ("skarga", "skargi", "skarżyna", "skarżanka"),
+  ("sapieha", "sapiehy", "sapieżyna", "sapieżanka"),
+  ("mucha", "muchy", "muszyna", "muszanka"),
+  ("kania", "kani", "kanina", "kanianka"),
+]
+
+// A wife's and a daughter's forms, and those of their declined forms that are filed with them.
+fn womens_forms(wife: Str, daughter: Str) -> List<Text> {
+  stem = wife.trim_suffix("a")
+  [wife, "{stem}y", "{stem}ej", daughter, "{daughter.trim_suffix("a")}i"]
+}
+
+test "however a name in -a changes, his wife and daughter are under it, and search finds both" {
+  (man, _, wife, daughter) = households[each(0..households.size)]
+  men = households.map(household => Text(household.0))
+  for woman in womens_forms(wife, daughter) {
+    for families in [Families([man, woman]), Families(men + [woman])] {
+      expect families.heading(woman) == capitalized(man)
+      expect finds(families, woman, man) and finds(families, man, wife)
+    }
+  }
+}
+
+test "without a man in -a, the women keep their own headings, and are found by his name" {
+  (man, _, wife, daughter) = households[each(0..households.size)]
+  for marked in every_choice_of(womens_forms(wife, daughter).join(" ")) {
+    families = Families(marked)
+    for woman in marked {
+      expect families.heading(woman).contains(capitalized(woman.first_chars(wife.char_count() - 3)))
+      expect finds(families, woman, man)
+      if marked.size == 1 { expect families.heading(woman) == capitalized(woman) }
+    }
+  }
+}
+
+// For each cemetery that can be made of a household's forms, who's filed with whom.
+fn groupings_of(household: (Str, Str, Str, Str)) -> List<List<Size?>> {
+  (man, genitive, wife, daughter) = household
+  stem = wife.trim_suffix("a")
+  forms = "{man} {genitive} {womens_forms(wife, daughter).join(" ")} {stem}ie {stem}owa"
+  every_choice_of(forms).map(marked => {
+    families = Families(marked)
+    found = marked.map(name => families.heading(name))
+    found.map(heading => found.find(heading))
+  })
+}
+
+test "whichever of its forms are marked, each household is filed as Zaręba's is" {
+  expect groupings_of(households[each(1..households.size)]) == groupings_of(households[0])
+}
+
+test "of the surnames that fit, one that needs no change wins, and then the first in Polish order" {
+  (woman, best_first) = each(
+    ("kubalina", "kubala kubała"),
+    ("skarżyna", "skarża skarga skarha"),
+    ("sapieżanki", "sapieża sapiega sapieha"),
+    ("muszynej", "musza mucha"),
+    ("kanina", "kana kania"),
+    ("dudzianka", "dudza dudzia duda"),
+  )
+  for men in every_choice_of(best_first) {
+    best = men.first() else continue
+    expect Families(men + [woman]).heading(woman) == capitalized(best)
+    expect Families(men.reversed() + [woman]).heading(woman) == capitalized(best)
+  }
+}
+
+test "any other change waits for a reading, and so does a wife whose husband isn't in -a" {
+  expect headings(
+    each("Kapusta Kapuścina", "Gazda Gaździna", "Pliska Pliszczyna", "Dud Dudzina", "Dudy Dudzina")
+  ).size == 2
 }
