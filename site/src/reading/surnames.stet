@@ -73,12 +73,15 @@ fn Families.paired_with(self, base: Str) -> Text? {
 
 // The forms that someone might search for this surname by, whether or not any stone has them.
 pub fn Families.search_forms(self, name: Str) -> List<Text> {
-  base = @base_form(name)
+  men = husbands_in_a(name)
+  forms = @forms_of(@base_form(name))
+  if men.any(man => @names.has(man)) { forms } else { forms + men }
+}
+
+fn Families.forms_of(self, base: Str) -> List<Text> {
   if ski_stem(base) is some(stem) { return ["{stem}ki", "{stem}ka", "{stem}cy"] }
   if @names.has(base) and without_ending(base, "y i") is some(stem) {
-    if @paired_with(base) is some(other) {
-      return [base, other, "{stem}ina", "{stem_of(other)}owa"]
-    }
+    if @paired_with(base) is some(other) { return [base, other] + wives_of(other) }
 
     // Długi gives Długa, but Średni gives Średnia.
     return [base, if without_ending(base, "y ki gi") is none { "{base}a" } else { "{stem}a" }]
@@ -87,7 +90,7 @@ pub fn Families.search_forms(self, name: Str) -> List<Text> {
   stem = stem_of(base)
 
   // A name in -a may be an adjective such as Cicha, or a noun such as Zaręba.
-  if base.ends_with("a") { return [base, "{stem}y", "{stem}ina", "{stem}owa"] }
+  if base.ends_with("a") { return [base, "{stem}y"] + wives_of(base) }
   men: List<Text> = if @names.has(base) { [base] } else { [base] + possible_husbands(stem) }
   men + stems_of(base).flat_map(it => [Text("{it}owa"), "{it}ówna", "{it}owie"])
 }
@@ -97,7 +100,7 @@ fn Families.base_form(self, name: Str) -> Text {
   if ski_stem(name) is some(stem) { return "{stem}ki" }
   if @relative(name, adjective_endings, "y i") is some(adjective) { return @base_form(adjective) }
   if @relative(name, "ia", "i") is some(soft_adjective) { return @base_form(soft_adjective) }
-  if @relative(name, endings_for_nouns_in_a, "a") is some(noun) { return @base_form(noun) }
+  if husbands_in_a(name).first_where(man => @names.has(man)) is some(man) { return @base_form(man) }
   if @family_stem(name) is some(stem) {
     if @husband(stem) is some(husband) { return @base_form(husband) }
     return if @goes_with_owy(stem) { @base_form("{stem}owy") } else { likely_name(stem) }
@@ -111,6 +114,37 @@ fn Families.base_form(self, name: Str) -> Text {
 const adjective_endings = "a ej ego ych iej iego ich"
 const endings_for_nouns_in_a = "ina yna iny yny inej ynej ianka anka ianki anki"
 const family_endings = "owa owej owi owie ów ówna ówny ównej"
+
+// How a name in -a ends, how that changes in a woman's form, and the ending that his wife has. Rows
+// that change alike are in Polish order, which decides between Skarga and Skarha for Skarżyna.
+const softened_endings = [
+  ("da", "dz", "ina"), ("ta", "c", "ina"), ("ra", "rz", "yna"), ("ła", "l", "ina"),
+  ("ka", "cz", "yna"), ("cha", "sz", "yna"), ("ga", "ż", "yna"), ("ha", "ż", "yna"),
+  ("nia", "n", "ina"),
+]
+
+// The names in -a that a form such as Dudzina or Sroczanki may be from. Those that need no change
+// come first.
+fn husbands_in_a(name: Str) -> List<Text> {
+  stems = endings_for_nouns_in_a.words().list().filter_map(ending => without_ending(name, ending))
+  var men = stems.map(stem => Text("{stem}a"))
+  for stem in stems {
+    for (his, hers, _) in softened_endings {
+      if stem.strip_suffix(hers) is some(start) { men.push(start + his) }
+    }
+  }
+
+  men
+}
+
+// What the wife of a man in -a may be called.
+fn wives_of(man: Str) -> List<Text> {
+  stem = stem_of(man)
+  wives: List<Text> = ["{stem.trim_suffix("i")}ina", "{stem}owa"]
+  (his, hers, ending) =
+    softened_endings.first_where(((his, _, _)) => man.ends_with(his)) else return wives
+  wives + [man.trim_suffix(his) + hers + ending]
+}
 
 // What's left of Nowakowa, Nowakówna or Nowakowi without the ending.
 fn Families.family_stem(self, name: Str) -> Text? {
