@@ -106,6 +106,11 @@ fn in_order(take entries: List<Entry>) -> List<Entry> {
   claim every entry in old entries { result.has(entry) }
   claim every entry in result { (old entries).has(entry) }
 
+  // Those with no surname come last, even after a name that begins with a worn or a foreign letter.
+  claim every at in 1..result.size {
+    if result[at - 1].filing.family == no_family { result[at].filing.family == no_family }
+  }
+
   entries.sorted_by(
     entry => (polish_order(entry.filing.family), polish_order(entry.person.name(:given_name)))
   )
