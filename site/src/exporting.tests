@@ -29,7 +29,7 @@ test "a dedication is filed with its family, as it's carved, in the index and in
   add_surnames(tab, ["Wróblowi", "Zaręby", "Zarębina", "Zaręba"])
   tab.click("Index")
   expect families_shown(tab)
-    == ["(No surname) 1", "Łęcki / Łęcka 2", "Wróbel 4", "Zaręby / Zaręba 3"]
+    == ["Łęcki / Łęcka 2", "Wróbel 4", "Zaręby / Zaręba 3", "(No surname) 1"]
 
   table = download(tab, "Index as a table (CSV)")
   expect table.contains("\nWróbel,surname,,Wróblowi,") and table.count("\nZaręby / Zaręba,") == 3

@@ -45,14 +45,23 @@ test "a wife in -ina is found by her husband's name, and joins him once he's mar
 test "a year finds those who could have died in it, and those whose clues can't say" {
   tab = open_index()
   expect names_found(tab, "Could have died in", "1894")
-    == ["(No name marked)", "Helenka Wróblówna", "Józef Wróbel"]
+    == ["Helenka Wróblówna", "Józef Wróbel", "(No name marked)"]
   expect tab.texts(css("tr:has(.carved)")) == [
-    "(No name marked) Unknown Unknown Example: one to try",
     "Helenka Wróblówna 17 Nov 1893 – 13 Dec 1893, with gaps 4 Jan 1894 – 24 Jan 1894, with gaps "
       + "Died “?4 stycznia 1894” is worn. Example: a mason's slip",
     "Józef Wróbel No date fits No date fits These can't all be true: Born “19.III.1831”, "
       + "Died “2.XI.1893”, Age “przeżywszy lat 72”. Example: a mason's slip",
+    "(No name marked) Unknown Unknown Example: one to try",
   ]
+}
+
+test "a family folds by itself, and stays folded through a search" {
+  tab = open_index()
+  tab.click(css("td [aria-expanded]", showing: "Łęcki"))
+  wrobels: List<Text> = ["Helenka Wróblówna", "Józef Wróbel", "ZOFIA ŁĘCCY z Wróblów"]
+  expect names_found(tab, "Search names", "Wróbel") == wrobels
+  expect names_found(tab, "Search names", "Nowak").is_empty()
+  expect names_found(tab, "Search names", "") == wrobels + ["(No name marked)"]
 }
 
 test "an entry opens its stone, and the marking keys do nothing in the index" {

@@ -111,9 +111,11 @@ fn in_order(take entries: List<Entry>) -> List<Entry> {
     if result[at - 1].filing.family == no_family { result[at].filing.family == no_family }
   }
 
-  entries.sorted_by(
+  entries.sort_by(
     entry => (polish_order(entry.filing.family), polish_order(entry.person.name(:given_name)))
   )
+  entries.sort_by(entry => entry.filing.family == no_family)
+  entries
 }
 
 fn surnames_of(finding: Finding) -> List<Text> {

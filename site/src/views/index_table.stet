@@ -1,6 +1,7 @@
 // The searchable index, with a group for each family.
 import fields
 import extra/data_table { column }
+import extra/data_table/showing
 import ../index/entries { Entry, entries_of }
 import ../records/wording
 import ../state/cemetery
@@ -38,7 +39,7 @@ fn row_for(entry: Entry) -> Row {
   }
 }
 
-// The table puts the families in order, and within each the rows stay in order of given name.
+// Nothing can be sorted, so the rows stay in the order of the exports.
 const columns = [
   column("family", "Family", sortable: false, hidden: true),
   column("name", "Name as carved", sortable: false, cell_class: "wrap", also_shows: [
@@ -75,24 +76,50 @@ pub view IndexTable(on.open: Text) {
         "Could have died in"<input inputmode="numeric" placeholder="Any year" value={edit @year}/>
       </label>
     </header>
-    <data_table.GroupedTable
-      class="families"
-      table={@table}
-      label="Index"
-      group_by="family"
-      empty={@when_empty}
-    >
-      view cell(row, field) {
-        match field {
-          "name" => {
-            <span class="carved" lang="pl">{row.name}</span>
-            if row.is_by_maiden_name { " "<span class="badge">"by birth"</span> }
+    <data_table.Table class="families" table={@table} label="Index" empty={@when_empty}>
+      view body() {
+        <FamilyRows table={@table}>
+          view cell(row, field) {
+            match field {
+              "name" => {
+                <span class="carved" lang="pl">{row.name}</span>
+                if row.is_by_maiden_name { " "<span class="badge">"by birth"</span> }
+              }
+              "notes" => <small class.danger={row.has_contradiction}>{row.notes}</small>
+              "place" => <button class="link" on.click={on.open(row.stone_id)}>{row.place}</button>
+              else => "{@table.cell_text(row, field)}"
+            }
           }
-          "notes" => <small class.danger={row.has_contradiction}>{row.notes}</small>
-          "place" => <button class="link" on.click={on.open(row.stone_id)}>{row.place}</button>
-          else => "{@table.cell_text(row, field)}"
-        }
+        </FamilyRows>
       }
-    </data_table.GroupedTable>
+    </data_table.Table>
   </div>
+}
+
+// GroupedTable would sort the families again, in English. Here each is where its first row is.
+view FamilyRows(table: data_table.table<Row>, cell: view(Row, Text)) {
+  live grouping = data_table.grouping(table, "family")
+  live families = @grouping.groups.sorted_by(family => family.positions[0])
+  live lines = showing.lines_of(@families)
+
+  fn key_of(line: showing.Line) -> Text {
+    match line {
+      :heading(at) => "family {@families[at].name}"
+      :row(position) => "row {table.records[position].id}"
+    }
+  }
+
+  for index, line in @lines key key_of(line) row_height 48 {
+    match line {
+      :heading(at) => <data_table.GroupRow
+        table={table}
+        index={index}
+        group={@families[at]}
+        on.fold={@grouping.set_folded(@families[at], value)}
+      />
+      :row(position) => if table.row_at(position) is some(row) {
+        <data_table.TableRow table={table} index={index} row={row} cell={cell}/>
+      }
+    }
+  }
 }
