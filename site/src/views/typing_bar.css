@@ -1,2 +1,5 @@
 .letters { display: grid; grid-template-columns: repeat(10, minmax(0, 1fr)); gap: 0.25rem; }
 .letters button { min-width: 0; padding-inline: 0; }
+
+/* There may be three, and on a phone they lie over the stone that's being typed on. */
+.alert { margin: 0; padding-block: 0.3rem; }
