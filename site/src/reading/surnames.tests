@@ -337,6 +337,13 @@ test "of the surnames that fit, one that needs no change wins, and then the firs
 
 test "any other change waits for a reading, and so does a wife whose husband isn't in -a" {
   expect headings(
-    each("Kapusta Kapuścina", "Gazda Gaździna", "Pliska Pliszczyna", "Dud Dudzina", "Dudy Dudzina")
+    each(
+      "Kapusta Kapuścina",
+      "Gazda Gaździna",
+      "Pliska Pliszczyna",
+      "Ziemia Ziemina",
+      "Dud Dudzina",
+      "Dudy Dudzina",
+    )
   ).size == 2
 }
