@@ -11,7 +11,7 @@ pub data Amount { digits: Text, unit: Unit }
 pub data Phrase { amounts: List<Amount>, counting: Counting }
 
 // Polish tells the two ways of counting apart by the unit's case: "70 lat", but "w 70 roku".
-table unit_words(unit: Unit, counting: Counting) -> Str {
+pub table unit_words(unit: Unit, counting: Counting) -> Str {
   :year  | :completed => "lat lata latach l wiosen wiosny years annos"
   :year  | :running   => "roku wiosnie"
   :year  | :either    => "rok r year anno"
@@ -35,7 +35,7 @@ const shortened_units = "mies m tyg d"
 
 // These mean "having completed", whatever follows them.
 const finished_words = "przezy- ukonczy-"
-const lived_words = "{finished_words} zyl zyla zyli zylo majac liczac lived aged vixit"
+pub const lived_words = "{finished_words} zyl zyla zyli zylo majac liczac lived aged vixit"
 const ordinal_suffixes = "ty tym ym im szym gim cim mym ej tej go ego st nd rd th"
 
 // Before the amount these mean "lived" and "at the age of". Later on, they mean "of life".
@@ -159,7 +159,7 @@ fn Scan.spell(edit self, word: NumberWord) {
   if word.is_ordinal { @stated.push(:running) }
 }
 
-fn unit_named(term: Str) -> (Unit, Counting)? {
+pub fn unit_named(term: Str) -> (Unit, Counting)? {
   for unit in Unit.all {
     for counting in Counting.all {
       if is_among(term, unit_words(unit, counting)) { return (unit, counting) }

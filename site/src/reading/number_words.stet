@@ -37,6 +37,9 @@ table Spelling | value: Int | cardinals: Str                        | stem: Str 
 
 const ordinal_endings = ["", "y", "a", "m", "ym", "ej", "ego"]
 
+// How every number's words begin, as a list for `is_among`.
+pub const number_stems = Spelling.all.map(it => Text("{it.cardinals} {it.stem}-")).join(" ")
+
 pub fn number_word(term: Str) -> NumberWord? {
   for spelling in Spelling.all {
     if term == spelling.name or is_among(term, spelling.cardinals) {

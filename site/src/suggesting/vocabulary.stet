@@ -1,0 +1,66 @@
+// The part that a word could play in a date or an age. Terms are in lower case, without accents.
+import ../dates/ages { Counting, Unit }
+import ../reading/age_phrase { lived_words, unit_named, unit_words }
+import ../reading/months { could_spell, months_for }
+import ../reading/number_words { number_stems, number_word }
+import ../reading/words { is_among, is_number }
+
+pub type Role =
+  | number   // Digits and question marks.
+  | spelled  // A number in words, or a fraction.
+  | worn     // Letters with question marks or digits among them.
+  | month
+  | unit
+  | lived    // "Żył" and its like, which say how an age is counted.
+  | hedge    // "Około" and its like, without which a clue would say too much.
+  | born
+  | died
+  | plain
+
+// These make no sense after a date or an age, so there they begin something else.
+pub const leading_hedges = "przed po od nie miedzy pomiedzy ukoncze- dozy-"
+
+// A hedge of two words is written here as one.
+const hedges = """
+  {leading_hedges} okolo ok przeszlo blisko niespelna kolo ponad powyzej ponizej prawie niemal
+  nieomal niecal- przynajmniej najmniej najwyzej wiecej mniej pozniej wczesniej zapewne chyba
+  prawdopodobnie z_gora z_okladem z_hakiem bez_mala c ca circa about before after over nearly
+  almost ~ ≈ ± < >
+  """
+
+// These join two amounts or two dates, as in "1850 lub 1851" and "70 lat bez 3 dni".
+pub const links = "i and a lub albo badz czy or do bez"
+
+pub const life_words = "zycia swego wieku"
+
+// Numbers that the page can't read. Leaving one out would leave a smaller number that it can.
+const other_numbers = """
+  pol poltor- cwierc kilk- pare paru tysiac- osmset- dziewiecset- osmdzies- osmiudzies- siedmdzies-
+  siedmiudzies- half ½ ¼ ¾
+  """
+
+pub fn role_of(term: Str) -> Role {
+  if is_number(term) { return :number }
+  if term.bytes.any(byte => byte == '?' or byte.is_digit()) { return :worn }
+  if is_among(term, "ur urodzil urodzila *") { return :born }
+  if is_among(term, "zm zmarl zmarla † + ✝ ✞") { return :died }
+  if is_among(term, hedges) { return :hedge }
+  if is_among(term, lived_words) { return :lived }
+  if unit_named(term) is not none { return :unit }
+  if number_word(term) is not none or is_among(term, other_numbers) { return :spelled }
+  if months_for(term).is_empty() { :plain } else { :month }
+}
+
+const units = Unit.all.flat_map(unit => Counting.all.map(it => Text(unit_words(unit, it)))).join(" ")
+const clue_words =
+  "{hedges} {links} {life_words} {lived_words} {units} {number_stems} {other_numbers}"
+
+// Whether what's legible of a worn word could begin a word of a date or an age.
+pub fn could_be_clue_word(term: Str) -> Bool {
+  var legible = term
+  while legible.strip_suffix("?") is some(shorter) { legible = shorter }
+  not months_for(term).is_empty() or clue_words.words().any(entry => {
+    size = if entry.ends_with("-") { min(legible.size, entry.size - 1) } else { legible.size }
+    could_spell(legible.first_bytes(size), entry.first_bytes(size))
+  })
+}
