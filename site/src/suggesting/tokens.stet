@@ -21,9 +21,9 @@ pub fn Token.is_word(self) -> Bool { is_word(@text) }
 pub fn Token.has_digit(self) -> Bool { @term.bytes.any(byte => byte.is_digit()) }
 pub fn Token.punctuation(self) -> Text { @signs.map(sign => sign.text).join("") }
 
-pub const dashes = "- ‐ ‑ ‒ – — −"
+pub fn is_dash(sign: Word) -> Bool { sign.text is "-" | "‐" | "‑" | "‒" | "–" | "—" | "−" }
 
-pub fn Token.is_before_dash(self) -> Bool { @signs.any(sign => is_among(sign.text, dashes)) }
+pub fn Token.is_before_dash(self) -> Bool { @signs.any(is_dash) }
 
 // A first letter that's worn off may have been a capital.
 pub fn Token.is_capitalized(self) -> Bool {

@@ -11,8 +11,8 @@ pub type Role =
   | worn     // Letters with question marks or digits among them.
   | month
   | unit
-  | lived    // "Żył" and its like, which say how an age is counted.
-  | hedge    // "Około" and its like, without which a clue would say too much.
+  | lived  // "Żył" and its like, which say how an age is counted.
+  | hedge  // "Około" and its like, without which a clue would say too much.
   | born
   | died
   | plain
@@ -51,7 +51,9 @@ pub fn role_of(term: Str) -> Role {
   if months_for(term).is_empty() { :plain } else { :month }
 }
 
-const units = Unit.all.flat_map(unit => Counting.all.map(it => Text(unit_words(unit, it)))).join(" ")
+const units =
+  Unit.all.flat_map(unit => Counting.all.map(it => Text(unit_words(unit, it)))).join(" ")
+
 const clue_words =
   "{hedges} {links} {life_words} {lived_words} {units} {number_stems} {other_numbers}"
 

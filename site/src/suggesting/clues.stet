@@ -1,0 +1,164 @@
+// Finds the dates on a stone, and which of them are births and deaths.
+import ../reading/months { could_spell }
+import ../records/stone { Kind, Passage }
+import ./date_parts {
+  DatePart, date_part_from, day_words, gap_after, gap_before, is_opening, is_year,
+}
+import ./tokens { Stretch, Tokens }
+import ./vocabulary { leading_hedges, links }
+
+// A date has no kind until a sign or a dash gives it one.
+pub data CluePhrase { stretch: Stretch, passage: Passage, kind: Kind? }
+
+pub fn clues_in(tokens: Tokens, given_names: Set<Int>) -> List<CluePhrase> {
+  var parts = List<DatePart>(), at = 0
+  while at < tokens.all.size {
+    if date_part_from(tokens, at, given_names) is some(part) {
+      parts.push(part)
+      at = part.next
+    } else {
+      at += 1
+    }
+  }
+
+  found = dates_from(parts, tokens)
+  List.filled_by(found.size, i => {
+    limit = found.get(i + 1)?.stretch.first else tokens.all.size
+    widened(found[i], tokens, limit)
+  })
+}
+
+// `next` is the token after the phrase, and after any closing "r.".
+data Found { stretch: Stretch, next: Int, kind: Kind? = none }
+
+// Puts together the parts of one date, such as "1850 lub 1851", and pairs up births and deaths.
+fn dates_from(parts: [DatePart], tokens: Tokens) -> List<Found> {
+  var dates = List<Found>(), i = 0
+  while i < parts.size {
+    var date = copy parts[i]
+    before = dates.last()
+    var kind: Kind? = none
+    if before is some(birth) and birth.kind == :birth { kind = :death }
+    var is_date = date.is_date(tokens)
+    i += 1
+    while parts.get(i) is some(part) {
+      if kind is none and is_pair(date, part, tokens) {
+        if not is_one_range(date, part, tokens, before?.next) {
+          kind = :birth
+          break
+        }
+      } else if not goes_on(date, part, parts.get(i + 1), tokens) {
+        break
+      }
+
+      is_date = is_date or part.is_date(tokens)
+      date = DatePart {
+        stretch: Stretch { first: date.stretch.first, last: part.stretch.last },
+        next: part.next,
+        numbers: date.numbers + part.numbers,
+        has_month: date.has_month or part.has_month,
+        has_year: date.has_year or part.has_year,
+      }
+
+      i += 1
+    }
+
+    if is_date {
+      dates.push(Found { stretch: date.stretch, next: date.next, kind })
+    }
+  }
+
+  dates
+}
+
+fn is_pair(first: DatePart, second: DatePart, tokens: Tokens) -> Bool {
+  first.has_year
+    and second.has_year
+    and first.next == second.stretch.first
+    and tokens.at(first.next - 1).is_before_dash()
+}
+
+// "zm. 1914–1918" says when someone died, and either year by itself would rule out the others.
+fn is_one_range(first: DatePart, second: DatePart, tokens: Tokens, after_earlier: Int?) -> Bool {
+  sign_at = first.stretch.first - 1
+  sign = tokens.at(sign_at)
+  is_said =
+    tokens.all[first.stretch.first..first.next].any(it => it.is_among("latach miedzy pomiedzy"))
+  match sign.role {
+    :born => is_said or tokens.at(second.next).role == :died
+    :died => is_said or sign.is_word() or after_earlier == sign_at
+    else => false
+  }
+}
+
+// Whether a part is more of the date before it.
+fn goes_on(date: DatePart, part: DatePart, following: read DatePart?, tokens: Tokens) -> Bool {
+  if tokens.skip(date.next, it => it.is_among(links)) < part.stretch.first { return false }
+  if following is some(death) and is_pair(part, death, tokens) { return false }
+  (last, first) = (tokens.at(date.next - 1), tokens.at(part.stretch.first))
+  is_tied = last.is_before_dash() or last.signs.any(sign => sign.text is "/" | "(" | "[")
+  if is_tied or date.next < part.stretch.first { return true }
+
+  // The year comes first in "1912 r. dnia 3 maja".
+  is_day = not part.has_year and (part.has_month or first.is_among(day_words))
+  (date.numbers == 1 and not date.has_month and is_day)
+    or (first.line == last.line and not is_opening(first))
+}
+
+// Takes in whatever beside a phrase changes how it's read. `limit` is where the next one begins.
+fn widened(found: Found, tokens: Tokens, limit: Int) -> CluePhrase {
+  var stretch = found.stretch
+
+  // Only "urodził" tells the reader that "sie" isn't August.
+  is_after_sign = tokens.at(stretch.first - 1).is_among("ur urodzil urodzila")
+  if is_after_sign and could_spell(tokens.at(stretch.first).term, "sie") { stretch.first -= 1 }
+
+  // As in "1850 około" and "1912 lub później", but not "1912 blisko Lwowa".
+  at = tokens.skip(found.next, it => it.is_among(links))
+  hedge = tokens.at(at)
+  is_last = tokens.at(at + 1).role != :plain or tokens.begins_line(at + 1)
+  if at < limit and hedge.role == :hedge and not hedge.is_among(leading_hedges) and is_last {
+    stretch.last = at
+  }
+
+  passage = tokens.passage(stretch)
+  start = gap_before(tokens, stretch.first) else passage.start
+
+  // The dash after a birth only leads to the death.
+  end = if found.kind == :birth { passage.end } else { end_of(stretch, tokens) else passage.end }
+  CluePhrase { stretch, passage: Passage { start, end }, kind: found.kind }
+}
+
+// Where a phrase ends, if that's in the signs after its last token.
+fn end_of(stretch: Stretch, tokens: Tokens) -> Size? {
+  (last, after) = (tokens.at(stretch.last), tokens.at(stretch.last + 1))
+  opened = tokens.all[stretch.first..stretch.last].any(it => it.punctuation().has('('))
+  if last.signs.first() is some(sign) and (sign.text == "]" or (sign.text == ")" and opened)) {
+    return sign.end
+  }
+
+  if last.role != :number or is_year(last) { return none }
+  if after.term == "*" and after.passage.start == last.passage.end { return after.passage.end }
+
+  // The dash in "ur. 3.V.12 – zm. 4.V.80" isn't a gap.
+  is_apart = last.signs.first()?.start != last.passage.end
+  if is_apart and after.is_sign() and after.line == last.line { none } else { gap_after(last) }
+}
+
+// Gives each sign's kind to the next date. `names` has the places of the people's given names.
+pub fn with_signs(phrases: [CluePhrase], tokens: Tokens, names: Set<Int>) -> List<CluePhrase> {
+  var signed = List<CluePhrase>(), pending: Kind? = none, done = 0
+  for phrase in phrases {
+    for at in done..=phrase.stretch.first {
+      if names.has(at) { pending = none }
+      if tokens.at(at).role == :born { pending = :birth }
+      if tokens.at(at).role == :died { pending = :death }
+    }
+
+    signed.push(CluePhrase { ..phrase, kind: phrase.kind else pending })
+    pending = none
+    done = phrase.stretch.last + 1
+  }
+
+  signed
+}

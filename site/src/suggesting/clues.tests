@@ -1,0 +1,87 @@
+import ../reading/words { words_of }
+
+// Jan and Maja are the only names here.
+pub fn clues_of(inscription: Str) -> List<(Kind, Text)> {
+  tokens = Tokens(inscription)
+  known = Set.of(
+    List.filled_by(tokens.all.size, at => Int(at)).filter(at => tokens.at(at).is_among("jan maja"))
+  )
+  phrases = clues_in(tokens, known)
+  var names = Set<Int>()
+  for at in known {
+    if not phrases.any(phrase => phrase.stretch.has(at)) { names.add(at) }
+  }
+
+  with_signs(phrases, tokens, names).filter_map(
+    phrase => phrase.kind.map(
+      kind => (kind, Text(stone.carved(inscription, words_of(inscription), phrase.passage)))
+    )
+  )
+}
+
+fn found(inscription: Str) -> Text {
+  clues_of(inscription).map(((kind, words)) => Text("{kind.label} {words}")).join(" | ")
+}
+
+test "a sign gives its kind to the next date, and to no other" {
+  expect found("{each("ur.", "UR", "urodził się", "Urodziła", "*")} 3 V 1850") == "Born 3 V 1850"
+  expect found("{each("zm.", "ZMARŁ", "zmarła", "†", "+")} 3 V 1912 r.") == "Died 3 V 1912"
+  expect found("*1850†1912") == "Born 1850 | Died 1912"
+  expect found("ur. w Krakowie 14 II\n18?6") == "Born 14 II\n18?6"
+  expect found("zm. 3 V 1912 po długiej chorobie\npochowany 6 V 1912") == "Died 3 V 1912"
+  expect found("ur. 1850\n3 V 1912") == "Born 1850"
+  expect found("ur. w Krakowie, zm. 1912") == "Died 1912"
+  expect found(each("3 V 1912", "† Jan 3 V 1912", "Ś. † P. 1912", "ś+p 1912", "zm. 70", "")) == ""
+}
+
+test "two dates with full years, joined by a dash, are a birth and a death" {
+  expect found("(1901{each("-", "–", " — ", " -\n", " r. – ")}1974)") == "Born 1901 | Died 1974"
+  expect found("5.II.1905 - 17.XI.1988") == "Born 5.II.1905 | Died 17.XI.1988"
+  expect found("5-2-1905-17-11-1988") == "Born 5-2-1905 | Died 17-11-1988"
+  expect found("1905-02-05 – 1988-11-17") == "Born 1905-02-05 | Died 1988-11-17"
+  expect found("????–19??") == "Born ???? | Died 19??"
+  expect found("ok. 1850/51–1912") == "Born ok. 1850/51 | Died 1912"
+  expect found("{each("*", "†", "ur.", "zmarł nagle\n")} 1901–1974") == "Born 1901 | Died 1974"
+  expect found("1901–1974{each(" ", "\n", " i ")}1905–1980")
+    == "Born 1901 | Died 1974 | Born 1905 | Died 1980"
+  expect found(each("1901–74", "1901 1974", "1901/1974", "3.V.01–4.VI.74")) == ""
+}
+
+test "a range of years for one event is kept in one piece" {
+  expect found("zm. 1914–1918") == "Died 1914–1918"
+  expect found("* 1890 † 1914–1918") == "Born 1890 | Died 1914–1918"
+  expect found("ur. 1850–1855\nzm. 1912") == "Born 1850–1855 | Died 1912"
+  expect found("ur. w latach 1850–1855") == "Born w latach 1850–1855"
+}
+
+// The wordings in a list that has a bar between each two.
+pub fn listed(wordings: Str) -> List<Text> { wordings.split('|').list().map(it => Text(it.trim())) }
+
+const whole_dates = listed("""
+  około 1850 | ok.\n1850 | przed rokiem 1850 | po 3 V 1850 | oko-\nło 1850 | ok?ło 1850 |
+  ~1850 | 1850 (około) | 1850 lub później | 3/15 V 1890 | 31 XII 1890/12 I 1891 |
+  31 XII 1890\n(12 I 1891) | 1912/13 | 1912-13 | 1850 lub\n1851 | między 1914 a 1918 |
+  1912 (?) | 1912 ? | 19[1]2 | [1912] | 3 V 19.. | 3 V 19— | 3 V 19* | _3 V 1912 |
+  3.*.1912 | 3.–.1912 | 3 ????\n1912 | 3 MAJA\n1912 | 3\nMAJA\n1912 | 3 Okt. 1912 |
+  3 maja roku Pańskiego 1912 | trzeciego maja 1912 | dnia 3 1912 | 3-go 1912 | 3 maja |
+  roku 1912 d. 3/5 | 1912\n3 maja | w maju 1912 | MAJ 1912 | May 3rd, 1912 | 3.V.12 | ?
+  """)
+
+test "a date is taken whole, even if it can't be read" {
+  date = whole_dates[each(0..whole_dates.size)]
+  expect found("zm. {date}\nPokój jego duszy") == "Died {date}"
+}
+
+test "what only stands beside a date is left out" {
+  after =
+    each("\n70", " po 3 dniach", " w 5 pułku", " blisko Lwowa", " i Anna", "\nMaja Lis", "...")
+  expect found("zm. 3 V 1912{after}") == "Died 3 V 1912"
+  before = each("JAN\n", "Maja ", "Xawera Lis ", "Paweł II\n", "Kowal?ki\n", "Jan i ")
+  expect found("{before}1901–1974") == "Born 1901 | Died 1974"
+  expect found("ur. 3.V.12 – zm. 4.V.80") == "Born 3.V.12 | Died 4.V.80"
+}
+
+test "a sie that may be się keeps the sign that tells" {
+  text = each("urodził sie 1850", "ur. si? 1850", "ur. sie 1850")
+  expect found(text) == "Born {text}"
+}

@@ -1,0 +1,170 @@
+// Finds how far the words of a date run, whether or not they can be read.
+import ../reading/words { Word, is_among }
+import ./tokens { Stretch, Token, Tokens, is_dash }
+import ./vocabulary { links }
+
+// A date's words, as far as its year. `next` is the token after it, and after any closing "r.".
+pub data DatePart {
+  stretch: Stretch,
+  next: Int = 0,
+  numbers: Int = 0,
+  has_month: Bool = false,
+  has_year: Bool = false,
+}
+
+// These are marked with the date, since "3 1912" is March but "dnia 3 1912" isn't.
+pub const day_words = "d dn dnia dniu dniem die"
+const opening_words = "{day_words} w we r rok roku rokiem latach anno on in the"
+const inner_words = "{links} go ego st nd rd th of m miesiaca"
+
+pub fn is_opening(token: Token) -> Bool { token.role == :hedge or token.is_among(opening_words) }
+
+// A doubtful year such as "1912?" counts too.
+pub fn is_year(token: Token) -> Bool {
+  token.role == :number and (token.term == "????" or (token.term.size >= 4 and token.has_digit()))
+}
+
+pub fn is_short_number(token: Token) -> Bool { token.role == :number and not is_year(token) }
+
+// `given_names` has the places of the tokens that are known as given names.
+pub fn date_part_from(tokens: Tokens, first: Int, given_names: Set<Int>) -> DatePart? {
+  start = tokens.skip(first, is_opening)
+  var part = DatePart { stretch: Stretch { first, last: start - 1 } }
+  for at in start..tokens.all.size {
+    token = tokens.at(at)
+    is_month = token.role == :month and is_month_here(tokens, at, first, given_names.has(at))
+    if is_month or token.role is :number | :worn | :spelled {
+      part.stretch.last = at
+      if is_month { part.has_month = true }
+      if token.role is :number | :spelled { part.numbers += 1 }
+      if is_year(token) { part.has_year = true }
+      if is_year(token) and ends_date(tokens, at) {
+        part.stretch.last = end_of_year(tokens, at, is_first: at == start)
+        break
+      }
+    } else if at == start or not is_inside(tokens, at, part, given_names) {
+      break
+    }
+  }
+
+  if part.stretch.last < start { return none }
+  part.next = part.stretch.last + (if is_closing(tokens, part.stretch.last + 1) { 2 } else { 1 })
+  part
+}
+
+// Jan, Maja, Lis and the II of "Jan Paweł II" could all pass for months.
+fn is_month_here(tokens: Tokens, at: Int, first: Int, is_given_name: Bool) -> Bool {
+  (before, token, after) = (tokens.at(at - 1), tokens.at(at), tokens.at(at + 1))
+  is_numeral = token.term.bytes.all(byte => byte is 'i' | 'v' | 'x')
+  if at > first and (is_numeral or (is_short_number(before) and is_year(after))) { return true }
+  is_beside_number = after.role == :number and after.line == token.line
+  if is_numeral {
+    return token.text != "i" and (is_beside_number or before.is_sign())
+  }
+
+  if is_given_name and token.term != "maja" { return false }
+  if not token.is_capitalized() { return true }
+  if at > first {
+    return before.line == token.line or is_beside_number or is_year(after)
+  }
+
+  is_set_off = tokens.begins_line(at) or before.is_before_dash()
+  not is_given_name and (before.is_sign() or (is_set_off and is_beside_number))
+}
+
+// Whether a date goes on past a word that's no number or month.
+fn is_inside(tokens: Tokens, at: Int, part: DatePart, given_names: Set<Int>) -> Bool {
+  (before, token) = (tokens.at(at - 1), tokens.at(at))
+  if is_opening(token) or token.is_among(inner_words) { return true }
+
+  // Stars may stand for what's missing, as in "3.*.1912".
+  if token.term == "*" {
+    return token.passage.start == (before.signs.last()?.end else before.passage.end)
+  }
+
+  // As in "3 Okt. 1912" and "3 maja roku Pańskiego 1912".
+  is_near_year = is_year(tokens.at(at + 1)) or is_year(tokens.at(at + 2))
+  token.role == :plain and part.numbers > 0 and is_near_year and not given_names.has(at)
+}
+
+// With no digit left, "????" is as likely to be "maja", unless a dash sets it apart.
+fn ends_date(tokens: Tokens, year_at: Int) -> Bool {
+  year = tokens.at(year_at)
+  year.has_digit()
+    or (year.is_before_dash() and year.punctuation() != tokens.at(year_at - 1).punctuation())
+}
+
+// The last token of "1912-05-03" or of "1890/91".
+fn end_of_year(tokens: Tokens, at: Int, is_first: Bool) -> Int {
+  (year, second, third) = (tokens.at(at), tokens.at(at + 1), tokens.at(at + 2))
+  if year.signs.is_empty() or second.line != year.line or not is_day_or_month(second) { return at }
+  is_run_on = third.passage.start == second.passage.end + second.punctuation().size
+    and second.passage.start == year.passage.end + year.punctuation().size
+  if is_first
+      and is_run_on
+      and is_short_number(third)
+      and second.punctuation() == year.punctuation() {
+    return at + 2
+  }
+
+  if year.punctuation() == "/" { at + 1 } else { at }
+}
+
+fn is_day_or_month(token: Token) -> Bool { is_short_number(token) or token.role == :month }
+
+// An "r." or a "roku" that closes a date isn't the unit of an age.
+fn is_closing(tokens: Tokens, at: Int) -> Bool {
+  (token, after) = (tokens.at(at), tokens.at(at + 1))
+  if token.passage == tokens.at(at - 1).passage { return true }
+  begins_age = after.line == token.line
+    and ((token.term == "rok" and after.term == "i")
+      or (tokens.begins_line(at) and after.is_among("z zycia wieku")))
+  token.is_among("r rok roku") and not begins_age
+}
+
+// Whether this can only be a date, and not a part of an age or a stray number.
+pub fn DatePart.is_sure(self, tokens: Tokens) -> Bool {
+  if @numbers >= 3 or (@has_month and @numbers > 0) { return true }
+  (before, last) = (tokens.at(@stretch.first - 1), tokens.at(@stretch.last))
+  @has_year
+    and (last.has_digit() or last.is_before_dash() or before.is_sign() or before.is_before_dash())
+}
+
+// What's left of a date, such as "3.05", "19.." or "dnia 3", is still one. A bare "70" isn't.
+pub fn DatePart.is_date(self, tokens: Tokens) -> Bool {
+  words = tokens.all[@stretch.first..@stretch.last + 1]
+  @has_year
+    or @numbers >= 2
+    or (@has_month and words.size > 1)
+    or words.any(word => word.is_among(day_words) or (word.role == :number and word.term.has('?')))
+    or (@numbers > 0 and gap_after(tokens.at(@stretch.last)) is not none)
+}
+
+// Signs that stand for missing digits, as in "19..", "191_" and "[19]12".
+const gap_signs = "… _ [ ]"
+
+// Where a gap that follows this token on its line ends.
+pub fn gap_after(token: Token) -> Size? {
+  var end: Size? = none
+  for at, sign in token.signs {
+    if is_gap(token.signs, at) or is_dash(sign) { end = sign.end }
+  }
+
+  end
+}
+
+// Where a gap that runs into the token at `at` begins, as in "_3 V 1912".
+pub fn gap_before(tokens: Tokens, at: Int) -> Size? {
+  signs = tokens.at(at - 1).signs
+  var start = tokens.at(at).passage.start
+  for i, sign in reverse signs {
+    if sign.end == start and is_gap(signs, i) { start = sign.start }
+  }
+
+  if start < tokens.at(at).passage.start { start } else { none }
+}
+
+fn is_gap(signs: [Word], at: Int) -> Bool {
+  is_among(signs[at].text, gap_signs)
+    or (signs[at].text == "." and [at - 1, at + 1].any(beside => signs.get(beside)?.text == "."))
+}
