@@ -36,7 +36,7 @@ const shortened_units = "mies m tyg d"
 // These mean "having completed", whatever follows them.
 const finished_words = "przezy- ukonczy-"
 pub const lived_words = "{finished_words} zyl zyla zyli zylo majac liczac lived aged vixit"
-const ordinal_suffixes = "ty tym ym im szym gim cim mym ej tej go ego st nd rd th"
+pub const ordinal_suffixes = "ty tym ym im szym gim cim mym ej tej go ego st nd rd th"
 
 // Before the amount these mean "lived" and "at the age of". Later on, they mean "of life".
 const life_words = "z wieku"

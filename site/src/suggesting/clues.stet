@@ -1,19 +1,24 @@
-// Finds the dates on a stone, and which of them are births and deaths.
+// Finds the dates and ages on a stone, and which dates are births and deaths.
 import ../reading/months { could_spell }
 import ../records/stone { Kind, Passage }
-import ./date_parts {
-  DatePart, date_part_from, day_words, gap_after, gap_before, is_opening, is_year,
-}
-import ./tokens { Stretch, Tokens }
-import ./vocabulary { leading_hedges, links }
+import ./age_parts { age_from }
+import ./amounts { is_year }
+import ./date_parts { DatePart, date_part_from, gap_after, gap_before, is_opening }
+import ./tokens { Stretch, Token, Tokens }
+import ./vocabulary { could_begin, leading_hedges, links }
 
 // A date has no kind until a sign or a dash gives it one.
 pub data CluePhrase { stretch: Stretch, passage: Passage, kind: Kind? }
 
 pub fn clues_in(tokens: Tokens, given_names: Set<Int>) -> List<CluePhrase> {
-  var parts = List<DatePart>(), at = 0
+  var parts = List<DatePart>(), ages = List<Found>(), at = 0
   while at < tokens.all.size {
-    if date_part_from(tokens, at, given_names) is some(part) {
+    date = date_part_from(tokens, at, given_names)
+    is_sure = date is some(part) and (part.is_sure(tokens) or part.names_a_day(tokens))
+    if not is_sure and age_from(tokens, at, given_names) is some(stretch) {
+      at = stretch.last + 1
+      ages.push(Found { stretch, next: at, kind: :age })
+    } else if date is some(part) {
       parts.push(part)
       at = part.next
     } else {
@@ -21,7 +26,7 @@ pub fn clues_in(tokens: Tokens, given_names: Set<Int>) -> List<CluePhrase> {
     }
   }
 
-  found = dates_from(parts, tokens)
+  found = (dates_from(parts, tokens) + ages).sorted_by(it => it.stretch.first)
   List.filled_by(found.size, i => {
     limit = found.get(i + 1)?.stretch.first else tokens.all.size
     widened(found[i], tokens, limit)
@@ -93,16 +98,27 @@ fn is_one_range(first: DatePart, second: DatePart, tokens: Tokens, after_earlier
 
 // Whether a part is more of the date before it.
 fn goes_on(date: DatePart, part: DatePart, following: read DatePart?, tokens: Tokens) -> Bool {
-  if tokens.skip(date.next, it => it.is_among(links)) < part.stretch.first { return false }
+  next = tokens.skip(date.next, it => it.is_among(links) or it.role == :hedge)
+  if next < part.stretch.first { return false }
   if following is some(death) and is_pair(part, death, tokens) { return false }
   (last, first) = (tokens.at(date.next - 1), tokens.at(part.stretch.first))
-  is_tied = last.is_before_dash() or last.signs.any(sign => sign.text is "/" | "(" | "[")
-  if is_tied or date.next < part.stretch.first { return true }
+  start = tokens.skip(date.next, it => is_opening(it) or it.role == :worn or it.is_among(links))
+  is_tied = tokens.all[date.next..start].any(could_be_link)
+    or tokens.all[date.next - 1..start].any(is_before_tie)
+  if is_tied { return true }
 
   // The year comes first in "1912 r. dnia 3 maja".
-  is_day = not part.has_year and (part.has_month or first.is_among(day_words))
+  is_day = not part.has_year and (part.has_month or part.names_a_day(tokens))
   (date.numbers == 1 and not date.has_month and is_day)
     or (first.line == last.line and not is_opening(first))
+}
+
+fn could_be_link(token: Token) -> Bool {
+  token.is_among(links) or (token.role == :worn and could_begin(token.term, links))
+}
+
+fn is_before_tie(token: Token) -> Bool {
+  token.is_before_dash() or token.signs.any(sign => sign.text is "/" | "(" | "[")
 }
 
 // Takes in whatever beside a phrase changes how it's read. `limit` is where the next one begins.
@@ -113,13 +129,13 @@ fn widened(found: Found, tokens: Tokens, limit: Int) -> CluePhrase {
   is_after_sign = tokens.at(stretch.first - 1).is_among("ur urodzil urodzila")
   if is_after_sign and could_spell(tokens.at(stretch.first).term, "sie") { stretch.first -= 1 }
 
-  // As in "1850 około" and "1912 lub później", but not "1912 blisko Lwowa".
+  // As in "1912 lub później" and "70 rok ukończywszy", but not "1912 blisko Lwowa".
   at = tokens.skip(found.next, it => it.is_among(links))
-  hedge = tokens.at(at)
+  word = tokens.at(at)
+  is_telling = (word.role == :hedge and not word.is_among(leading_hedges))
+    or (word.role == :lived and found.kind == :age)
   is_last = tokens.at(at + 1).role != :plain or tokens.begins_line(at + 1)
-  if at < limit and hedge.role == :hedge and not hedge.is_among(leading_hedges) and is_last {
-    stretch.last = at
-  }
+  if at < limit and is_telling and is_last { stretch.last = at }
 
   passage = tokens.passage(stretch)
   start = gap_before(tokens, stretch.first) else passage.start
@@ -133,8 +149,9 @@ fn widened(found: Found, tokens: Tokens, limit: Int) -> CluePhrase {
 fn end_of(stretch: Stretch, tokens: Tokens) -> Size? {
   (last, after) = (tokens.at(stretch.last), tokens.at(stretch.last + 1))
   opened = tokens.all[stretch.first..stretch.last].any(it => it.punctuation().has('('))
-  if last.signs.first() is some(sign) and (sign.text == "]" or (sign.text == ")" and opened)) {
-    return sign.end
+  if last.signs.first() is some(sign) {
+    if sign.text == "]" or (sign.text == ")" and opened) { return sign.end }
+    if sign.text == "." and last.is_among("r z l m d mies tyg") { return sign.end }
   }
 
   if last.role != :number or is_year(last) { return none }
@@ -149,14 +166,15 @@ fn end_of(stretch: Stretch, tokens: Tokens) -> Size? {
 pub fn with_signs(phrases: [CluePhrase], tokens: Tokens, names: Set<Int>) -> List<CluePhrase> {
   var signed = List<CluePhrase>(), pending: Kind? = none, done = 0
   for phrase in phrases {
-    for at in done..=phrase.stretch.first {
+    for at in done..=phrase.stretch.last {
+      if at > phrase.stretch.first and phrase.kind != :age { break }
       if names.has(at) { pending = none }
       if tokens.at(at).role == :born { pending = :birth }
       if tokens.at(at).role == :died { pending = :death }
     }
 
     signed.push(CluePhrase { ..phrase, kind: phrase.kind else pending })
-    pending = none
+    if phrase.kind != :age { pending = none }
     done = phrase.stretch.last + 1
   }
 

@@ -1,4 +1,6 @@
+import unicode
 import ../reading/words { words_of }
+import ../records/people { read_clue }
 
 // Jan and Maja are the only names here.
 pub fn clues_of(inscription: Str) -> List<(Kind, Text)> {
@@ -84,4 +86,134 @@ test "what only stands beside a date is left out" {
 test "a sie that may be się keeps the sign that tells" {
   text = each("urodził sie 1850", "ur. si? 1850", "ur. sie 1850")
   expect found(text) == "Born {text}"
+}
+
+const whole_ages = listed("""
+  żył lat 70 | 70 lat | lat 70 | ż. l. 70 | w wieku 70-ciu lat | PRZEŻYWSZY LAT 7? | w 70-tym r.ż. |
+  w 70 roku wieku swego | w dwudziestej trzeciej\nwiośnie życia | w r. ż. 70 | 70 r. | 70lat |
+  żyła lat siedemdziesiąt\npięć | żył lat 2, mies. 3\ni dni 1? | 2 LATA I 3 MIESIĄCE | żyła 6 tygodni |
+  2 lata\n3 miesiące | żył rok i 3\nmiesiące | w 3 dniu życia | in her 70th year | lived seventy years |
+  żył przeszło lat 40 | żył lat blisko 40 | niespełna\n40 lat | w wieku ok. 70 lat | po 70 roku życia |
+  lat 70 i pół | 2 i pół roku | żył lat 2\ni pół | pół roku | żył 1 1/2 roku | żył 1,5 roku |
+  70-75 lat | lat 70 lub\n71 | w 70 lub w 71 roku | ponad 70 lat | lat 70 z górą | 70 lat bez 3 dni |
+  żył lat 7_ | ż?ł lat 70 | ??? w 70 roku | żył lat 70 i p?ł | LAT DWADZIEŚCIA\nP?ĘĆ |
+  prze-\nszło lat 40 | żył zaledwie 3 dni | ośmdziesiąt pięć lat | w dwudziestem trzecim roku |
+  70 rok życia ukończywszy | nie ukończywszy 20 lat | żył 2 lata, zm. w 3 miesiącu | 70 lat\nżycia
+  """)
+
+test "an age is taken whole, even if it can't be read" {
+  age = whole_ages[each(0..whole_ages.size)]
+  expect found("Jan\n{age}\nPokój jego duszy") == "Age {age}"
+  expect found("zm. 3 V 1912 r.\n{age}") == "Died 3 V 1912 | Age {age}"
+  expect found("{age}\n1901–1974") == "Age {age} | Born 1901 | Died 1974"
+}
+
+test "a worn or a broken word doesn't come off a date or an age" {
+  date = each("3 ?AJA", "3\nMAJA", "1850\nL?B\n1851", "1850 około lub 1851", "1890 ok. / 1891")
+  expect found("zm. {date}") == "Died {date}"
+  age = each("?YŁ\nW 70 ROKU", "O?.\nŻYŁ LAT 70", "lat 70\n? pół", "2 LATA I 3 ?IESIĄCE")
+  expect found(age) == "Age {age}"
+}
+
+test "a bare number isn't an age" {
+  expect found(each("70", "żył 70", "w wieku 70", "aetatis suae 70", "1912 r.", "żył lat")) == ""
+}
+
+test "a date and an age that run together are told apart" {
+  age = each("żył lat 70", "w wieku 70 lat", "w 70 roku życia", "w 70 r.", "żył 1 rok", "lat 7")
+  date = each("3 V 1912", "dnia 3 maja 1912", "d. 3.5.1912", "1912", "3.V.12", "3 maja")
+  expect found("zm. {date} {age}") == "Died {date} | Age {age}"
+  expect found("zm. {date} r.\n{age}") == "Died {date} | Age {age}"
+  expect found("zm. {age} {date}") == "Age {age} | Died {date}"
+  expect found("{age}, zm. {date}") == "Age {age} | Died {date}"
+}
+
+test "what only stands beside an age is left out" {
+  after = each("\n12", "\nD.O.M.", "\nz Żaków Anna", " i Anna", " po d?ugiej chorobie", "\nJ?ZEF")
+  expect found("żył lat 70{after}") == "Age żył lat 70"
+  expect found("żył lat 70\nżyła lat 60") == "Age żył lat 70 | Age żyła lat 60"
+  expect found("żył lat 70, zm. w 71 roku") == "Age żył lat 70 | Age w 71 roku"
+  expect found("zm. ????\nżył lat 70") == "Died ???? | Age żył lat 70"
+  expect found("zm. w 3 dniu maja 1912") == "Died w 3 dniu maja 1912"
+}
+
+const plain_dates = listed("""
+  1912 | 3 V 1912 | 13.05.1912 | dnia 3 maja 1912 | 3-go maja 1912 | d. 3 1912 | maj 1912 | 3 sie 1912 |
+  3 V 12 | 3 maja | 1912-05-03 | 3/15 V 1890 | 1912/13 | roku 1912 | 1850 lub 1851 | 3 I 1912 |
+  3V 1912r | 3 V 19.. | 31 XII 1890 / 12 I 1891 | 1912 dnia 3 maja
+  """)
+
+const plain_ages = listed("""
+  żył lat 70 | 70 lat | w 70 roku życia | w wieku 70 lat | przeżywszy lat 72 | żył 2 lata i 3 miesiące |
+  ukończywszy 70 rok życia | żyła lat dwadzieścia pięć | w dwudziestej trzeciej wiośnie życia |
+  lat 70 i pół | żył 2 i pół roku | żył lat 2 mies. 3 dni 5 | żył w 70 roku | w 70-tym roku | 6 tygodni
+  """)
+
+const ticket_hedges = ["", "około", "ok.", "przed", "po", "przeszło", "blisko", "niespełna"]
+
+// How a phrase is put on a stone. A word that's worn loses one letter or digit.
+data Carving {
+  hedge: u8,
+  hedge_at: u8,
+  breaks: [Bool; 8],
+  worn_word: u8,
+  worn_letter: u8,
+  in_capitals: Bool,
+}
+
+fn carve(phrase: Str, carving: Carving) -> Text {
+  var all_words = phrase.words().list().map(word => Text(word))
+  hedge = ticket_hedges[carving.hedge % ticket_hedges.size]
+  if not hedge.is_empty() { all_words.insert(carving.hedge_at % all_words.size, hedge) }
+  var text = ""
+  for at, word in all_words {
+    if at > 0 {
+      text += if carving.breaks[at % 8] { "\n" } else { " " }
+    }
+
+    for i, letter in word.char_list() {
+      is_worn = at == carving.worn_word % 12 and i == carving.worn_letter % word.char_count()
+      text.push_char(if is_worn and unicode.is_word_char(letter) { '?' } else { letter })
+    }
+  }
+
+  if carving.in_capitals { unicode.upper(text) } else { text }
+}
+
+// Whether a suggestion allows all that the whole phrase does. An unreadable one allows anything.
+fn rules_out_nothing(kind: Kind, suggested: Str, whole: Str) -> Bool {
+  (part, _) = read_clue(kind, suggested) else return true
+  (all, _) = read_clue(kind, whole) else return false
+  match (part, all) {
+    (:died(kept), :died(days)) => kept.intersection(days) == days
+    else => part == all
+  }
+}
+
+fn cut_down(inscription: Str, date: Str, age: Str) -> List<(Kind, Text)> {
+  clues_of(inscription).filter(
+    ((kind, words)) => not rules_out_nothing(kind, words, if kind == :age { age } else { date })
+  )
+}
+
+test "however a date is hedged, worn or broken, what's suggested rules out none of its days" (
+  carving: Carving,
+) {
+  for phrase in plain_dates {
+    date = carve(phrase, carving)
+    inscription = "Jan Kot\nzm. {date}\nPokój jego duszy"
+    expect (inscription, cut_down(inscription, date, "")) == (inscription, [])
+    expect (inscription, clues_of(inscription).map(it => it.0)) == (inscription, [:death])
+  }
+}
+
+test "however an age is hedged, worn or broken, it isn't suggested as another age" (
+  carving: Carving,
+) {
+  for phrase in plain_ages {
+    age = carve(phrase, carving)
+    for inscription in ["Jan Kot\n{age}\nPokój jego duszy", "zm. 3 V 1912 r.\n{age}"] {
+      expect (inscription, cut_down(inscription, "3 V 1912", age)) == (inscription, [])
+    }
+  }
 }

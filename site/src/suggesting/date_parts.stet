@@ -1,7 +1,8 @@
 // Finds how far the words of a date run, whether or not they can be read.
 import ../reading/words { Word, is_among }
+import ./amounts { begins_amount, is_short_number, is_year }
 import ./tokens { Stretch, Token, Tokens, is_dash }
-import ./vocabulary { links }
+import ./vocabulary { day_words, links }
 
 // A date's words, as far as its year. `next` is the token after it, and after any closing "r.".
 pub data DatePart {
@@ -13,18 +14,10 @@ pub data DatePart {
 }
 
 // These are marked with the date, since "3 1912" is March but "dnia 3 1912" isn't.
-pub const day_words = "d dn dnia dniu dniem die"
 const opening_words = "{day_words} w we r rok roku rokiem latach anno on in the"
 const inner_words = "{links} go ego st nd rd th of m miesiaca"
 
 pub fn is_opening(token: Token) -> Bool { token.role == :hedge or token.is_among(opening_words) }
-
-// A doubtful year such as "1912?" counts too.
-pub fn is_year(token: Token) -> Bool {
-  token.role == :number and (token.term == "????" or (token.term.size >= 4 and token.has_digit()))
-}
-
-pub fn is_short_number(token: Token) -> Bool { token.role == :number and not is_year(token) }
 
 // `given_names` has the places of the tokens that are known as given names.
 pub fn date_part_from(tokens: Tokens, first: Int, given_names: Set<Int>) -> DatePart? {
@@ -32,8 +25,13 @@ pub fn date_part_from(tokens: Tokens, first: Int, given_names: Set<Int>) -> Date
   var part = DatePart { stretch: Stretch { first, last: start - 1 } }
   for at in start..tokens.all.size {
     token = tokens.at(at)
-    is_month = token.role == :month and is_month_here(tokens, at, first, given_names.has(at))
-    if is_month or token.role is :number | :worn | :spelled {
+    is_month = token.role == :month and is_month_here(tokens, at, part, given_names.has(at))
+    is_spelled_day = token.role == :spelled
+      and tokens.at(
+        tokens.skip(at, it => it.role == :spelled or it.is_among(day_words))
+      ).role is :month | :worn
+    if is_month or is_spelled_day or token.role is :number | :worn {
+      if begins_amount(tokens, at) { break }
       part.stretch.last = at
       if is_month { part.has_month = true }
       if token.role is :number | :spelled { part.numbers += 1 }
@@ -53,10 +51,12 @@ pub fn date_part_from(tokens: Tokens, first: Int, given_names: Set<Int>) -> Date
 }
 
 // Jan, Maja, Lis and the II of "Jan Paweł II" could all pass for months.
-fn is_month_here(tokens: Tokens, at: Int, first: Int, is_given_name: Bool) -> Bool {
+fn is_month_here(tokens: Tokens, at: Int, part: DatePart, is_given_name: Bool) -> Bool {
   (before, token, after) = (tokens.at(at - 1), tokens.at(at), tokens.at(at + 1))
   is_numeral = token.term.bytes.all(byte => byte is 'i' | 'v' | 'x')
-  if at > first and (is_numeral or (is_short_number(before) and is_year(after))) { return true }
+  if token.term == "i" and before.role != :number and not is_year(after) { return false }
+  is_within = at > part.stretch.first
+  if is_within and (is_numeral or (is_short_number(before) and is_year(after))) { return true }
   is_beside_number = after.role == :number and after.line == token.line
   if is_numeral {
     return token.text != "i" and (is_beside_number or before.is_sign())
@@ -64,8 +64,9 @@ fn is_month_here(tokens: Tokens, at: Int, first: Int, is_given_name: Bool) -> Bo
 
   if is_given_name and token.term != "maja" { return false }
   if not token.is_capitalized() { return true }
-  if at > first {
-    return before.line == token.line or is_beside_number or is_year(after)
+  is_after_day = part.numbers == 1 and not part.has_month
+  if is_within {
+    return before.line == token.line or is_after_day or after.role == :number
   }
 
   is_set_off = tokens.begins_line(at) or before.is_before_dash()
@@ -130,13 +131,21 @@ pub fn DatePart.is_sure(self, tokens: Tokens) -> Bool {
     and (last.has_digit() or last.is_before_dash() or before.is_sign() or before.is_before_dash())
 }
 
+// Whether it begins as "dnia 3" does, which could otherwise be an age of three days.
+pub fn DatePart.names_a_day(self, tokens: Tokens) -> Bool {
+  tokens.all[@stretch.first..tokens.skip(@stretch.first, is_opening)].any(
+    it => it.is_among(day_words)
+  )
+}
+
 // What's left of a date, such as "3.05", "19.." or "dnia 3", is still one. A bare "70" isn't.
 pub fn DatePart.is_date(self, tokens: Tokens) -> Bool {
   words = tokens.all[@stretch.first..@stretch.last + 1]
   @has_year
     or @numbers >= 2
     or (@has_month and words.size > 1)
-    or words.any(word => word.is_among(day_words) or (word.role == :number and word.term.has('?')))
+    or @names_a_day(tokens)
+    or (@numbers > 0 and words.any(word => word.term.has('?')))
     or (@numbers > 0 and gap_after(tokens.at(@stretch.last)) is not none)
 }
 

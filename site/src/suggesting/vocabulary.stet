@@ -20,17 +20,21 @@ pub type Role =
 // These make no sense after a date or an age, so there they begin something else.
 pub const leading_hedges = "przed po od nie miedzy pomiedzy ukoncze- dozy-"
 
-// A hedge of two words is written here as one.
-const hedges = """
-  {leading_hedges} okolo ok przeszlo blisko niespelna kolo ponad powyzej ponizej prawie niemal
-  nieomal niecal- przynajmniej najmniej najwyzej wiecej mniej pozniej wczesniej zapewne chyba
-  prawdopodobnie z_gora z_okladem z_hakiem bez_mala c ca circa about before after over nearly
-  almost ~ ≈ ± < >
+// These suit an age better than a date. A hedge of two words is written as one.
+pub const amount_hedges = """
+  przeszlo blisko niespelna ponad powyzej ponizej prawie niemal nieomal niecal- przynajmniej
+  najmniej najwyzej wiecej mniej z_gora z_okladem z_hakiem bez_mala over nearly almost
+  """
+
+pub const hedges = """
+  {leading_hedges} {amount_hedges} okolo ok kolo pozniej wczesniej zapewne chyba prawdopodobnie
+  c ca circa about before after ~ ≈ ± < >
   """
 
 // These join two amounts or two dates, as in "1850 lub 1851" and "70 lat bez 3 dni".
 pub const links = "i and a lub albo badz czy or do bez"
 
+pub const day_words = "d dn dnia dniu dniem die"
 pub const life_words = "zycia swego wieku"
 
 // Numbers that the page can't read. Leaving one out would leave a smaller number that it can.
@@ -59,9 +63,14 @@ const clue_words =
 
 // Whether what's legible of a worn word could begin a word of a date or an age.
 pub fn could_be_clue_word(term: Str) -> Bool {
+  not months_for(term).is_empty() or could_begin(term, clue_words)
+}
+
+// Whether what's legible of a worn word could begin one in a list such as `is_among` takes.
+pub fn could_begin(term: Str, entries: Str) -> Bool {
   var legible = term
   while legible.strip_suffix("?") is some(shorter) { legible = shorter }
-  not months_for(term).is_empty() or clue_words.words().any(entry => {
+  entries.words().any(entry => {
     size = if entry.ends_with("-") { min(legible.size, entry.size - 1) } else { legible.size }
     could_spell(legible.first_bytes(size), entry.first_bytes(size))
   })

@@ -1,0 +1,146 @@
+// Finds how far the words of an age run, whether or not they can be read.
+import ../reading/age_phrase { lived_words, unit_named }
+import ./amounts { is_life_word, is_short_number, is_suffix, is_year, unit_after }
+import ./date_parts { date_part_from }
+import ./tokens { Stretch, Token, Tokens }
+import ./vocabulary { amount_hedges, could_begin, hedges, leading_hedges, links }
+
+// What's been seen of an age. `last` is the last token that's surely part of it.
+data Scan { first: Int, last: Int, numbers: Int = 0, units: Int = 0, unit_at: Int = -1 }
+
+// `given_names` has the places of the tokens that are known as given names.
+pub fn age_from(tokens: Tokens, first: Int, given_names: Set<Int>) -> Stretch? {
+  if tokens.at(first).is_among(links) { return none }
+  var scan = Scan { first, last: first - 1 }, age: Stretch? = none
+  for at in first..tokens.all.size {
+    if scan.meets_date(tokens, at, given_names) or scan.meets_another(tokens, at) { break }
+    if not scan.add(tokens, at) and (given_names.has(at) or not scan.passes(tokens, at)) { break }
+    if scan.last == at and scan.numbers > 0 and scan.units > 0 { age = Stretch { first, last: at } }
+  }
+
+  age
+}
+
+fn Scan.is_whole(self) -> Bool { @numbers > 0 and @numbers == @units }
+
+fn is_opening(token: Token) -> Bool { token.role == :lived or token.is_among("w we at in") }
+
+// Returns false if the token isn't one that an age is made of.
+fn Scan.add(edit self, tokens: Tokens, at: Int) -> Bool {
+  (before, token, after) = (tokens.at(at - 1), tokens.at(at), tokens.at(at + 1))
+
+  // The worn word in "po d?ugiej chorobie" is no part of an age.
+  is_in_sentence = after.role == :plain and after.line == token.line
+  is_hedged = before.role == :hedge and not (before.is_among(leading_hedges) and is_in_sentence)
+  follows_on = at == @last + 1 or before.is_among(links) or is_hedged
+  match token.role {
+    :number if is_year(token) and token.has_digit() => return false
+    :number => @numbers += 1
+    :spelled => if before.role != :spelled { @numbers += 1 }
+    :unit => {
+      @units += 1
+      @unit_at = at
+
+      // Without a number, the "D." on a new line is more likely to be that of "D.O.M.".
+      if @units > @numbers and token.term.size == 1 and tokens.begins_line(at) { return true }
+    }
+    :worn if follows_on => {}
+    :hedge if @ends_with_hedge(tokens, at) => {}
+    else => {
+      opens_line = tokens.begins_line(at) and after.line == token.line and after.role == :unit
+      if not is_suffix(tokens, at) and not (is_life_word(token) and follows_on and not opens_line) {
+        return false
+      }
+    }
+  }
+
+  @last = at
+  true
+}
+
+// The "przeszło" that ends a line in "żył lat 70 przeszło" isn't for a date on the next.
+fn Scan.ends_with_hedge(self, tokens: Tokens, at: Int) -> Bool {
+  @is_whole()
+    and tokens.at(at).is_among(amount_hedges)
+    and not tokens.begins_line(at)
+    and tokens.begins_line(at + 1)
+}
+
+// Whether the age may go on after a word that it wouldn't end with.
+fn Scan.passes(self, tokens: Tokens, at: Int) -> Bool {
+  (before, token) = (tokens.at(at - 1), tokens.at(at))
+  if is_opening(token) {
+    if @is_whole() or before.is_among(links) { return true }
+    return at == @first or @last < @first or (@units == 0 and is_worn_opening(tokens, @last))
+  }
+
+  if token.role == :died { return @is_whole() and token.is_word() }
+  token.role is :hedge | :worn
+    or is_life_word(token)
+    or token.is_among(links)
+    or (at > @first and token.is_among("the age of his her"))
+    or (token.role == :plain and token.is_word() and @bridges(tokens, at))
+}
+
+// The "???" of "??? w 70 roku" may have been "żył", unless it's a date, or a name on another line.
+fn is_worn_opening(tokens: Tokens, at: Int) -> Bool {
+  (token, after) = (tokens.at(at), tokens.at(at + 1))
+  if token.has_digit() or not token.term.has('?') { return false }
+  if token.role == :worn {
+    return after.line == token.line or could_begin(token.term, "{hedges} {lived_words}")
+  }
+
+  not tokens.at(at - 1).is_sign() and (after.line == token.line or after.role != :lived)
+}
+
+// A word or two that aren't known may stand inside an age, as in "żył zaledwie 3 dni".
+fn Scan.bridges(self, tokens: Tokens, at: Int) -> Bool {
+  next_at = tokens.skip(at, it => it.role == :plain and not is_opening(it))
+  next = tokens.at(next_at)
+  if next_at > at + 2 or next.line != tokens.at(at).line { return false }
+  if not is_short_number(next) and next.role is not :spelled | :unit | :hedge { return false }
+  if @numbers > 0 and @units > 0 { return tokens.at(at - 1).is_among(links) }
+  tokens.all[@first..at].any(it => it.role == :lived or it.term == "wieku")
+    or (at > @first and next.role == :spelled)
+}
+
+// Whether a date begins here, as it does at the "dnia" of "żył lat 70 dnia 3 V 1912".
+fn Scan.meets_date(self, tokens: Tokens, at: Int, given_names: Set<Int>) -> Bool {
+  token = tokens.at(at)
+  is_due = @numbers > @units and unit_after(tokens, at) is not none
+  if (is_due and not token.is_among("d dnia")) or @ends_with_hedge(tokens, at) { return false }
+  date = date_part_from(tokens, at, given_names) else return false
+  if not date.is_sure(tokens) { return false }
+
+  // A unit keeps the number that it's waiting for, unless a full date needs it.
+  is_full = date.has_year and date.numbers + (if date.has_month { 1 } else { 0 }) == 3
+  if @units > @numbers { return is_full and tokens.begins_line(at) }
+
+  // A year by itself doesn't take the end of "lat 70 lub 71" or "lat 70 i p?ł" for its month.
+  is_tied = tokens.begins_line(at + 1) or tokens.at(at - 1).is_among(links)
+  is_full or is_year(token) or not is_tied
+}
+
+// Whether another age begins here, or a stray number. One with a smaller unit is more of this one.
+fn Scan.meets_another(self, tokens: Tokens, at: Int) -> Bool {
+  (last, token) = (tokens.at(@last), tokens.at(at))
+  if not @is_whole() or token.role is not :number | :spelled | :unit { return false }
+  between = tokens.all[@last + 1..at]
+  if between.any(it => it.is_among(links) and not it.is_among("i and")) { return false }
+  if between.all(it => it.is_among(links) or it.role == :hedge) {
+    is_tied = between.any(it => it.is_among(links))
+      or last.is_before_dash()
+      or (token.role == :number and not token.has_digit())
+      or (last.role == :spelled and token.role == :spelled)
+    if is_tied or token.line == last.line { return false }
+  }
+
+  next_at = unit_after(tokens, at) else return true
+  rank_of(tokens.at(next_at)) <= rank_of(tokens.at(@unit_at))
+}
+
+// Years come first, and days last.
+fn rank_of(token: Token) -> Int {
+  (unit, _) = unit_named(token.term) else panic("the token is a unit")
+  Int(unit)
+}

@@ -1,0 +1,75 @@
+// Tells a number that counts an age, as in "70 lat", from one that's part of a date.
+import ../reading/age_phrase { ordinal_suffixes }
+import ./tokens { Token, Tokens }
+import ./vocabulary { day_words, life_words, links }
+
+// A doubtful year such as "1912?" counts too.
+pub fn is_year(token: Token) -> Bool {
+  token.role == :number and (token.term == "????" or (token.term.size >= 4 and token.has_digit()))
+}
+
+pub fn is_short_number(token: Token) -> Bool { token.role == :number and not is_year(token) }
+
+// "Ż." is "żył" or "życia", but a "z" with no full stop may begin a maiden name.
+pub fn is_life_word(token: Token) -> Bool {
+  token.is_among(life_words)
+    or (token.term == "z" and (token.text is not "z" | "Z" or token.punctuation().starts_with(".")))
+}
+
+const number_endings = "{ordinal_suffixes} ciu miu tu ch"
+
+// The "tym" of "70-tym" or of "70tym".
+pub fn is_suffix(tokens: Tokens, at: Int) -> Bool {
+  (number, token) = (tokens.at(at - 1), tokens.at(at))
+  is_attached = number.passage == token.passage
+    or (number.is_before_dash() and number.signs[0].end == token.passage.start)
+  number.role == :number
+    and token.role == :plain
+    and (is_attached or (token.is_among(number_endings) and tokens.at(at + 1).role == :unit))
+}
+
+// Where the unit is that follows a number, or a row of them such as "70–75" or "1 i pół".
+pub fn unit_after(tokens: Tokens, first: Int) -> Int? {
+  for at in first..tokens.all.size {
+    (before, token) = (tokens.at(at - 1), tokens.at(at))
+    if token.role == :unit { return at }
+    if is_short_number(token) {
+      is_another = before.has_digit() and (before.punctuation() == "." or tokens.begins_line(at))
+      if at > first and is_another { return none }
+    } else if token.role is not :spelled | :worn and not token.is_among(links) {
+      if not is_suffix(tokens, at) { return none }
+    }
+  }
+
+  none
+}
+
+// These units are words of a date too.
+const calendar_units = "r roku d dnia dniu m miesiaca"
+
+pub fn begins_amount(tokens: Tokens, at: Int) -> Bool {
+  unit_at = unit_after(tokens, at) else return false
+  (before, unit, after) = (tokens.at(at - 1), tokens.at(unit_at), tokens.at(unit_at + 1))
+  if unit.is_among(day_words) and after.role == :month and after.term != "i" { return false }
+  if before.role == :lived or before.is_among("w we wieku") or is_life_word(after) { return true }
+
+  // "2 i pół roku" has nothing to do with January, even if it's worn.
+  end = tokens.at(unit_at - 1)
+  if end.role == :spelled or (end.role == :worn and tokens.at(unit_at - 2).term == "i") {
+    return true
+  }
+
+  // A "70 r." that ends its line is no month, and it's a year only if a month comes before it.
+  if unit.is_among("r roku") and tokens.begins_line(unit_at + 1) and tokens.begins_line(at) {
+    return not is_short_number(before) and before.role is not :month | :worn
+  }
+
+  not unit.is_among(calendar_units) and not has_own_numbers(tokens, unit_at)
+}
+
+// In "3 V 12 lat 70" the unit has a number after it, so it doesn't need the 12.
+fn has_own_numbers(tokens: Tokens, unit_at: Int) -> Bool {
+  var at = unit_at
+  while tokens.at(at).role == :unit and is_short_number(tokens.at(at + 1)) { at += 2 }
+  tokens.at(unit_at - 1).role == :number and tokens.at(at).role != :unit
+}
