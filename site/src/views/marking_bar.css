@@ -1,5 +1,7 @@
 .targets { --person: var(--foreground); }
 
+.lead { display: grid; grid-template-columns: minmax(0, 1fr) auto; align-items: center; gap: 0.5rem; }
+
 .prompt { display: flex; align-items: center; gap: 0.6rem; height: 2.25rem; margin: 0; font-size: 0.875rem; line-height: 1.2; }
 .prompt q { overflow: hidden; text-overflow: ellipsis; white-space: nowrap; font-weight: 700; line-height: 2; }
 .prompt :global(button) { margin-inline-start: auto; flex: none; }

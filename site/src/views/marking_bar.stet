@@ -7,10 +7,11 @@ import ../state/desk
 import ../state/marker
 import ./colors { color_of }
 import ./icon_button { IconButton }
+import ./suggest_button { SuggestButton }
 
 pub view MarkingBar() {
   <div class="tool-tray">
-    <Prompt/>
+    <div class="lead"><Prompt/><SuggestButton class="small"/></div>
     <div class="targets" role="group" aria-label="Whose words these are">
       for person in desk.persons {
         <TargetButton

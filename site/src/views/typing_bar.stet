@@ -2,6 +2,7 @@
 import browser
 import ../records/retyping { Losses }
 import ../state/desk
+import ./suggest_button { SuggestButton }
 
 const letters = "ąćęłńóśźż?ĄĆĘŁŃÓŚŹŻ†"
 
@@ -17,12 +18,15 @@ pub view TypingBar() {
         </button>
       }
     </div>
-    <button
-      disabled={desk.open_stone.inscription.is_blank()}
-      on.click={desk.set_transcribing(false)}
-    >
-      "Mark the names and dates"
-    </button>
+    <div class="next-steps">
+      <button
+        disabled={desk.open_stone.inscription.is_blank()}
+        on.click={desk.set_transcribing(false)}
+      >
+        "Mark the names and dates"
+      </button>
+      <SuggestButton/>
+    </div>
   </div>
 }
 

@@ -3,12 +3,14 @@ import icons { Icon }
 import ../records/stone { Listed }
 import ../state/cemetery
 import ../state/desk
+import ../state/suggester
 import ./headstone { Headstone }
 import ./icon_button { IconButton }
 import ./lifelines { Lifelines }
 import ./marking_bar { MarkingBar }
 import ./person_card { PersonCard }
 import ./stone_list { StoneList }
+import ./suggestion_list { SuggestionList }
 import ./typing_bar { TypingBar }
 
 pub view Workbench() {
@@ -21,6 +23,7 @@ pub view Workbench() {
         if desk.is_transcribing { <TypingBar/> } else { <MarkingBar/> }
       </section>
       <section class="people" aria-label="People on this stone" tabindex="-1" key={listed.id}>
+        if suggester.is_checking { <SuggestionList/> }
         <Lifelines/>
         for person in desk.persons { <PersonCard person={person}/> }
       </section>

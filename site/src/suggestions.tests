@@ -1,0 +1,180 @@
+// The cases of the ticket that asked for suggestions.
+import test_tabs { BrowserTab, css, open_tab }
+import ./records/examples { examples }
+import ./steps {
+  add_stone, download, families_shown, mark, marked_words, open_empty_cemetery, open_unmarked_stone,
+  ranges,
+}
+
+with test_tabs
+
+// Each row's person, kind and words.
+pub fn suggested(tab: BrowserTab) -> List<Text> {
+  people = tab.texts(css(".suggestions option:checked"))
+  (kinds, words) = (tab.texts(css(".suggestions .kind")), tab.texts(css(".suggestions .carved")))
+  List.filled_by(words.size, at => "{people[at]}: {kinds[at]} {words[at]}")
+}
+
+pub fn suggest_for(inscription: Str) -> BrowserTab {
+  tab = open_empty_cemetery()
+  add_stone(tab, inscription)
+  tab.click("Suggest marks")
+  tab
+}
+
+pub fn people_shown(tab: BrowserTab) -> List<Text> { tab.texts(css(".person h2")) }
+
+fn exports(tab: BrowserTab) -> List<Text> {
+  tab.click("Export")
+  choices = tab.texts(css("[role=menuitem]"))
+  tab.press("escape")
+  expect choices.size == 3
+  choices.map(choice => download(tab, choice))
+}
+
+test "suggestions change nothing until they're accepted" {
+  tab = open_unmarked_stone()
+  before = exports(tab)
+  tab.click("Suggest marks")
+  expect suggested(tab) == [
+    "Bronisława (Person 1): Given name Bronisława",
+    "Bronisława (Person 1): Maiden name z Żaków",
+    "Bronisława (Person 1): Surname ŁĘCKA",
+    "Bronisława (Person 1): Died 1? października 1907",
+    "Bronisława (Person 1): Age w dwudziestej trzeciej wiośnie życia",
+  ]
+  expect tab.texts(css(".suggestions small"))[4] == "Died in the 23rd year, before completing it."
+  expect exports(tab) == before and ranges(tab) == [] and tab.is_disabled("Undo")
+  tab.reload()
+  expect marked_words(tab) == [] and suggested(tab) == []
+
+  tab.click("Suggest marks")
+  tab.click("Accept all")
+  expect ranges(tab) == ["11 Oct 1884 – 19 Oct 1885", "10 Oct 1907 – 19 Oct 1907"]
+  tab.click("Close suggestions")
+  expect not tab.is_visible("There's nothing to suggest.")
+  tab.click("Suggest marks")
+  expect tab.is_visible("There's nothing to suggest.")
+  expect suggest_for("N.N.").is_visible("There's nothing to suggest.")
+}
+
+test "the shared stone is marked as by hand, in one step for Undo" {
+  tab = open_tab("/")
+  by_hand = (people_shown(tab), ranges(tab), marked_words(tab))
+  tab.click("New stone")
+  tab.paste("Inscription", examples[0].inscription)
+  tab.click("Suggest marks")
+  expect suggested(tab).last() == "JAN, ZOFIA: Surname ŁĘCCY" and people_shown(tab) == ["Person 1"]
+  tab.click("Accept all")
+  expect (people_shown(tab), ranges(tab), marked_words(tab)) == by_hand
+  tab.click("Undo")
+  expect people_shown(tab) == ["Person 1"] and marked_words(tab) == []
+}
+
+test "a family's grave, in capitals" {
+  tab = suggest_for(
+    "GRÓB RODZINY NOWAKÓW\nSTANISŁAW\n1901–1974\nMARIA Z DOMU SIKORA\n5.II.1905 - 17.XI.1988\n"
+      + "ŚPIJCIE W POKOJU"
+  )
+  tab.click("Accept all")
+  expect ranges(tab)
+    == ["1 Jan 1901 – 31 Dec 1901", "1 Jan 1974 – 31 Dec 1974", "5 Feb 1905", "17 Nov 1988"]
+  expect marked_words(tab) == [
+    "STANISŁAW", "NOWAKÓW", "1901", "1974", "MARIA", "NOWAKÓW", "Z DOMU SIKORA", "5.II.1905",
+    "17.XI.1988",
+  ]
+  tab.click("Index")
+  expect families_shown(tab) == ["Nowak 2", "Sikora 1"]
+}
+
+test "clues that can't be read are suggested whole, and flagged" {
+  tab = suggest_for("Józef Nowak\nur. około 1850\nzm. 3/15 V 1890\nżył przeszło lat 40")
+  expect tab.texts(css(".suggestions li:has(.warning) .carved"))
+    == ["około 1850", "3/15 V 1890", "żył przeszło lat 40"]
+  expect suggested(tab).size == 5
+  tab.click("Accept all")
+  expect ranges(tab) == ["Unknown", "Unknown"]
+}
+
+test "the words around a date aren't taken for a part of it" {
+  tab = suggest_for(
+    "Jan Józef Lis\nur. w Krakowie 14 II\n18?6\nzm. 3 V 1912 po długiej chorobie\n"
+      + "w 57 roku życia\npochowany 6 V 1912"
+  )
+  expect suggested(tab).map(row => Text(row.trim_prefix("Jan Józef (Person 1): "))) == [
+    "Given name Jan Józef",
+    "Surname Lis",
+    "Born 14 II 18?6",
+    "Died 3 V 1912",
+    "Age w 57 roku życia",
+  ]
+  tab.click("Accept all")
+  expect ranges(tab) == ["14 Feb 1856", "3 May 1912"]
+}
+
+test "a mark that was made by hand keeps its reading" {
+  tab = open_empty_cemetery()
+  add_stone(
+    tab,
+    "Józef Wróbel\n* 19.III.1831\n† 2.XI.1893\nprzeżywszy lat 72\nz Żaków Anna Wróblowa\n† 1910",
+  )
+  mark(tab, "2", "1893", "Died")
+  tab.click("Change how 2.XI.1893 is read")
+  tab.type("Read as", "2.XI.1903")
+  tab.click("Save")
+  tab.click("Suggest marks")
+  expect suggested(tab) == [
+    "Józef (Person 1): Given name Józef",
+    "Józef (Person 1): Surname Wróbel",
+    "Józef (Person 1): Born 19.III.1831",
+    "Józef (Person 1): Age przeżywszy lat 72",
+    "Anna (Person 2, new): Maiden name z Żaków",
+    "Anna (Person 2, new): Given name Anna",
+    "Anna (Person 2, new): Surname Wróblowa",
+    "Anna (Person 2, new): Died 1910",
+  ]
+  tab.click("Accept all")
+  expect ranges(tab)
+    == ["19 Mar 1831", "2 Nov 1903", "31 Dec 1910 or earlier", "1 Jan 1910 – 31 Dec 1910"]
+  expect tab.is_visible("read as 2.XI.1903") and tab.count(css(".contradiction")) == 0
+}
+
+test "suggestions can be dismissed, or given to another person" {
+  tab = suggest_for("Jan i Anna Kowalscy\nzm. 1920\nFundator Piotr Lis")
+  expect suggested(tab) == [
+    "Jan (Person 1): Given name Jan",
+    "Anna (Person 2, new): Given name Anna",
+    "Jan, Anna: Surname Kowalscy",
+    "Anna (Person 2, new): Died 1920",
+    "Piotr (Person 3, new): Given name Piotr",
+    "Piotr (Person 3, new): Surname Lis",
+  ]
+  tab.click("Dismiss Piotr")
+  tab.click("Dismiss Lis")
+  tab.type("Person for 1920", "Jan (Person 1)")
+  tab.click("Accept all")
+  expect people_shown(tab) == ["Jan Kowalscy", "Anna Kowalscy"]
+  expect ranges(tab) == ["31 Dec 1920 or earlier", "1 Jan 1920 – 31 Dec 1920", "Unknown", "Unknown"]
+  tab.click("Index")
+  expect families_shown(tab) == ["Kowalski / Kowalska 2"]
+}
+
+test "suggestions keep up with marking by hand, and a marked name is known on other stones" {
+  tab = suggest_for("Adam Sowa\nzm. 1900\nXawera Sowa\nzm. 1910")
+  expect suggested(tab)[2..] == ["Adam (Person 1): Died 1900", "Adam (Person 1): Died 1910"]
+  tab.click("Add person")
+  mark(tab, "Xawera", "Xawera", "Given name")
+  expect suggested(tab)[3..] == ["Xawera (Person 2): Surname Sowa", "Xawera (Person 2): Died 1910"]
+  tab.click("Accept all")
+  expect people_shown(tab) == ["Adam Sowa", "Xawera Sowa"] and tab.count(css(".contradiction")) == 0
+
+  add_stone(tab, "Xawera Kot")
+  tab.click("Suggest marks")
+  expect suggested(tab)
+    == ["Xawera (Person 1): Given name Xawera", "Xawera (Person 1): Surname Kot"]
+  tab.click("Edit text")
+  tab.paste("Inscription", "y")
+  expect suggested(tab) == []
+  tab.click("Mark the names and dates")
+  expect suggested(tab) == []
+}
