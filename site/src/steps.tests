@@ -56,3 +56,19 @@ pub fn download(tab: BrowserTab, choice: Str) -> Text {
   tab.click(choice)
   tab.downloads().last()?.text() else panic("nothing was downloaded")
 }
+
+// Each suggestion's person, kind and words.
+pub fn suggested(tab: BrowserTab) -> List<Text> {
+  people = tab.texts(css(".suggestions option:checked"))
+  (kinds, words) = (tab.texts(css(".suggestions .kind")), tab.texts(css(".suggestions .carved")))
+  List.filled_by(words.size, at => "{people[at]}: {kinds[at]} {words[at]}")
+}
+
+pub fn suggest_for(inscription: Str) -> BrowserTab {
+  tab = open_empty_cemetery()
+  add_stone(tab, inscription)
+  tab.click("Suggest marks")
+  tab
+}
+
+pub fn people_shown(tab: BrowserTab) -> List<Text> { tab.texts(css(".person h2")) }

@@ -3,26 +3,10 @@ import test_tabs { BrowserTab, css, open_tab }
 import ./records/examples { examples }
 import ./steps {
   add_stone, download, families_shown, mark, marked_words, open_empty_cemetery, open_unmarked_stone,
-  ranges,
+  people_shown, ranges, suggest_for, suggested,
 }
 
 with test_tabs
-
-// Each row's person, kind and words.
-pub fn suggested(tab: BrowserTab) -> List<Text> {
-  people = tab.texts(css(".suggestions option:checked"))
-  (kinds, words) = (tab.texts(css(".suggestions .kind")), tab.texts(css(".suggestions .carved")))
-  List.filled_by(words.size, at => "{people[at]}: {kinds[at]} {words[at]}")
-}
-
-pub fn suggest_for(inscription: Str) -> BrowserTab {
-  tab = open_empty_cemetery()
-  add_stone(tab, inscription)
-  tab.click("Suggest marks")
-  tab
-}
-
-pub fn people_shown(tab: BrowserTab) -> List<Text> { tab.texts(css(".person h2")) }
 
 fn exports(tab: BrowserTab) -> List<Text> {
   tab.click("Export")

@@ -3,8 +3,9 @@ import widgets/shortcuts { Command }
 import ../records/stone { Kind, Target }
 import ./desk
 import ./marker
+import ./suggester
 
-pub type Action = mark(Kind) | choose(Target) | add_person | clear | undo | redo
+pub type Action = mark(Kind) | choose(Target) | add_person | suggest | clear | undo | redo
 
 pub table key_for(kind: Kind) -> Str {
   :given_name  => "g"
@@ -27,6 +28,7 @@ live for_people = desk.persons.filter(person => person.number < 9).map(person =>
 const others: List<Command<Action>> = [
   Command { id: :choose(:everyone), label: "Mark for everyone", keys: "e" },
   Command { id: :add_person, label: "Add a person", keys: "p" },
+  Command { id: :suggest, label: "Suggest marks", keys: "u" },
   Command { id: :clear, label: "Clear the selection", keys: "escape" },
   Command { id: :undo, label: "Undo", keys: "mod+z" },
   Command { id: :redo, label: "Redo", keys: "mod+shift+z" },
@@ -42,6 +44,7 @@ pub fn press(key: KeyEvent) {
     :mark(kind) => marker.mark_as(kind)
     :choose(target) => marker.choose(target)
     :add_person => marker.add_person()
+    :suggest => suggester.suggest()
     :clear => marker.clear()
     :undo => desk.undo_step()
     :redo => desk.redo_step()

@@ -33,6 +33,7 @@ task drop_stale_suggestions {
 
 pub fn suggest() {
   id = desk.current?.id else return
+  if desk.open_stone.inscription.is_blank() { return }
   if not @is_checking { @decisions = Review() }
   if desk.is_transcribing { desk.set_transcribing(false) }
   @subject = @open_subject

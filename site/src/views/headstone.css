@@ -78,6 +78,29 @@ textarea::placeholder { color: #b9bdb6; font-style: italic; }
   color: #c9cdc6;
 }
 
+.suggested {
+  position: absolute;
+  inset: calc(50% - 0.75rem) 0;
+  border: dashed var(--person);
+  border-width: 1px 0;
+  background: color-mix(in srgb, var(--person) 14%, transparent);
+  pointer-events: none;
+}
+
+.suggested.shared { --person: #f2eddf; }
+.suggested.first { left: -2px; border-left-width: 1px; }
+.suggested.last { right: -2px; border-right-width: 1px; }
+
+.suggested::after {
+  content: attr(data-label);
+  position: absolute;
+  top: 100%;
+  left: 0;
+  font: italic 0.62rem / 1.2 var(--font-sans);
+  white-space: nowrap;
+  color: var(--person);
+}
+
 /* A word is a button that looks like the text around it. */
 button.piece { all: unset; position: relative; cursor: pointer; }
 button.piece:hover, button.piece:focus-visible { color: #fff; text-shadow: 0 0 8px #fff9; }

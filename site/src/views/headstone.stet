@@ -4,6 +4,7 @@ import ../records/lettering { Piece, pieces_of }
 import ../records/stone { Kind }
 import ../state/desk
 import ../state/marker
+import ../state/suggester
 import ./colors { color_of }
 
 // These have to fit under a short word.
@@ -52,11 +53,11 @@ view Lettering(piece: Piece) {
 
   if piece.word is some(word) {
     <WordButton word={word} class.selected={@is_selected}>
-      {piece.text}<Underlines piece={piece}/>
+      {piece.text}<Underlines piece={piece}/><SuggestionBox piece={piece}/>
     </WordButton>
   } else {
     <span class="piece" class.space={not piece.text.has('\n')} class.selected={@is_selected}>
-      {piece.text}<Underlines piece={piece}/>
+      {piece.text}<Underlines piece={piece}/><SuggestionBox piece={piece}/>
     </span>
   }
 }
@@ -92,4 +93,22 @@ view Underlines(piece: Piece) {
   >
     for person in piece.people { <i class={color_of(person)}></i> }
   </span>
+}
+
+// This piece's part of the dashed box around a suggestion.
+view SuggestionBox(piece: Piece) {
+  live found = suggester.proposal.suggestions.first_where(it => it.passage.overlaps(piece.passage))
+
+  if @found is some(suggestion) and not piece.text.has('\n') {
+    is_first = suggestion.passage.start == piece.passage.start
+    label: Text = if is_first { "{short_label(suggestion.kind)}?" } else { "" }
+    <span
+      class="suggested {color_of(suggestion.people[0])}"
+      class.first={is_first}
+      class.last={suggestion.passage.end == piece.passage.end}
+      class.shared={suggestion.people.size > 1}
+      aria-hidden="true"
+      data-label={markup.attribute_text(label)}
+    ></span>
+  }
 }

@@ -20,6 +20,12 @@ pub view Help(on.close) {
       <li>"Click a word. For a phrase, drag across it, or click its first and last words."</li>
       <li>"Choose whose words they are, and then what they are."</li>
     </ol>
+    <p>
+      "Or press "
+      <strong>"Suggest marks"</strong>
+      ", and check the page's guesses. Accept or dismiss "
+      "each one, or give it to another person. Nothing is marked until you accept it."
+    </p>
     <p>"Your work is saved only in this browser, so export a backup now and then."</p>
     <h3>"How words are read"</h3>
     <dl class="readings">

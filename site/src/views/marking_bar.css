@@ -1,12 +1,11 @@
 .targets { --person: var(--foreground); }
 
-.lead { display: grid; grid-template-columns: minmax(0, 1fr) auto; align-items: center; gap: 0.5rem; }
-
 .prompt { display: flex; align-items: center; gap: 0.6rem; height: 2.25rem; margin: 0; font-size: 0.875rem; line-height: 1.2; }
 .prompt q { overflow: hidden; text-overflow: ellipsis; white-space: nowrap; font-weight: 700; line-height: 2; }
 .prompt :global(button) { margin-inline-start: auto; flex: none; }
 
-.targets, .kinds { display: flex; flex-wrap: wrap; gap: 0.3rem; }
+.middle { justify-content: space-between; }
+.middle, .targets, .kinds { display: flex; flex-wrap: wrap; gap: 0.3rem; }
 .kinds button { flex: auto; }
 
 .target { border-color: var(--person); border-radius: 1rem; color: var(--person); }

@@ -11,23 +11,26 @@ import ./suggest_button { SuggestButton }
 
 pub view MarkingBar() {
   <div class="tool-tray">
-    <div class="lead"><Prompt/><SuggestButton class="small"/></div>
-    <div class="targets" role="group" aria-label="Whose words these are">
-      for person in desk.persons {
-        <TargetButton
-          target={:person(person.number)}
-          class={color_of(person.number)}
-          name={person.short_name()}
-        />
-      }
-      if desk.persons.size > 1 { <TargetButton target={:everyone} name="Everyone"/> }
-      <button
-        class="ghost small"
-        disabled={desk.persons.size == most_people}
-        on.click={marker.add_person()}
-      >
-        <Icon name={icons.plus}/>"Add person"
-      </button>
+    <Prompt/>
+    <div class="middle">
+      <div class="targets" role="group" aria-label="Whose words these are">
+        for person in desk.persons {
+          <TargetButton
+            target={:person(person.number)}
+            class={color_of(person.number)}
+            name={person.short_name()}
+          />
+        }
+        if desk.persons.size > 1 { <TargetButton target={:everyone} name="Everyone"/> }
+        <button
+          class="ghost small"
+          disabled={desk.persons.size == most_people}
+          on.click={marker.add_person()}
+        >
+          <Icon name={icons.plus}/>"Add person"
+        </button>
+      </div>
+      <SuggestButton class="small"/>
     </div>
     <div class="kinds" role="group" aria-label="What these words are">
       for kind in Kind.all {

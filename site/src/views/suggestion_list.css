@@ -23,6 +23,7 @@ li {
   border-top: 1px solid var(--border);
 }
 
+li.shared { --person: var(--foreground); }
 .words { grid-column: 1 / -1; }
 .words small { display: block; font-size: 0.8rem; line-height: 1.35; }
 .kind { margin-inline-end: 0.5rem; font-size: 0.7rem; letter-spacing: 0.06em; text-transform: uppercase; color: var(--muted-foreground); }

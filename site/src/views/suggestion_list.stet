@@ -46,7 +46,7 @@ pub view SuggestionList() {
 view SuggestionRow(suggestion: Suggestion) {
   live meaning = read_clue(suggestion.kind, suggestion.carved).map(((_, meaning)) => meaning)
 
-  <li class={color_of(suggestion.people[0])}>
+  <li class={color_of(suggestion.people[0])} class.shared={suggestion.people.size > 1}>
     <div class="words">
       <span class="kind">{suggestion.kind.label}</span>
       <span class="carved" lang="pl">{suggestion.carved}</span>
