@@ -74,6 +74,32 @@ test "suggestions keep up with another tab's marks, and go when it edits the tex
   expect tab.count(css(".suggestions")) == 0
 }
 
+test "what's given to someone stays theirs when another is removed, and when that's undone" {
+  tab = suggest_for("Kot\nLis\nSowa\nzm. 1900")
+  for surname in ["Kot", "Lis", "Sowa"] {
+    if surname != "Kot" { tab.click("Add person") }
+    mark(tab, surname, surname, "Surname")
+  }
+
+  tab.type("Person for 1900", "Person 2")
+  tab.click("Remove Kot")
+  expect suggested(tab) == ["Person 1: Died 1900"]
+  tab.click("Undo")
+  expect suggested(tab) == ["Person 2: Died 1900"]
+  tab.click("Remove Lis")
+  expect suggested(tab) == ["Person 1: Died 1900"]
+}
+
+test "a name stays with what was accepted for it, through Undo and Redo" {
+  tab = suggest_for("Jan\nAnna\nPiotr Lis")
+  tab.click("Accept Lis")
+  tab.click("Undo")
+  expect suggested(tab).last() == "Piotr (Person 3, new): Surname Lis"
+  tab.click("Redo")
+  tab.click("Accept all")
+  expect people_shown(tab) == ["Jan", "Piotr Lis", "Anna"]
+}
+
 test "Help mentions the button" {
   tab = open_tab("/")
   tab.click("Help")

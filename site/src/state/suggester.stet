@@ -1,5 +1,5 @@
 // The marks that are suggested for the open stone. Nothing here is saved until it's accepted.
-import ../records/stone { Passage }
+import ../records/stone { Passage, Stone }
 import ../suggesting/accepting { Suggestion }
 import ../suggesting/given_names { known_names }
 import ../suggesting/phrases { guess_at }
@@ -29,6 +29,17 @@ task drop_stale_suggestions {
   restart on @is_checking
 
   if not @is_checking { close() }
+}
+
+// The stone that the decisions' numbers are from.
+var last_seen = Stone {}
+
+task follow_people {
+  run while @is_checking
+  restart on desk.open_stone
+
+  @decisions.follow(@last_seen, desk.open_stone)
+  @last_seen = desk.open_stone
 }
 
 pub fn suggest() {

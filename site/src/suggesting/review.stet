@@ -48,6 +48,36 @@ pub fn Review.accept(edit self, stone: Stone, people: [Someone], chosen: [Sugges
   accepted(stone, chosen)
 }
 
+// Keeps what was said about each person with them, when someone is removed or Undo brings them
+// back.
+pub fn Review.follow(edit self, before: Stone, after: Stone) {
+  @ties = @ties.filter_map(tie => Tie { ..tie, person: try renumbered(tie.person, before, after) })
+  @choices = @choices.filter_map(choice => {
+    :numbered(person) = choice.who else return choice
+    number = try renumbered(person, before, after)
+    if number < after.person_count { Choice { ..choice, who: :numbered(number) } } else { none }
+  })
+}
+
+// Someone who's removed from the end keeps their number, in case Redo brings them back.
+fn renumbered(person: Size, before: Stone, after: Stone) -> Size? {
+  if missing_from(before, after) is some(back) and person >= back { return person + 1 }
+  gone = missing_from(after, before) else return person
+  if person == gone { none } else if person > gone { person - 1 } else { person }
+}
+
+// The person, other than the last, whose removal makes the one stone of the other.
+fn missing_from(fewer: Stone, more: Stone) -> Size? {
+  if fewer.person_count + 1 != more.person_count { return none }
+  missing = try more.people().last_where(person => {
+    var without = copy more
+    without.remove_person(person)
+    without == fewer
+  })
+
+  if missing < fewer.person_count { missing } else { none }
+}
+
 // A phrase may grow or change its kind when a name is marked, and it's still the one dismissed.
 fn Review.is_dismissed(self, phrase: Phrase) -> Bool {
   @dismissed.any(
