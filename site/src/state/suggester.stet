@@ -43,6 +43,8 @@ task follow_people {
 }
 
 pub fn suggest() {
+  claim cemetery.save never called
+
   id = desk.current?.id else return
   if desk.open_stone.inscription.is_blank() { return }
   if not @is_checking { @decisions = Review() }
@@ -65,11 +67,15 @@ pub fn accept(passage: Passage) {
 }
 
 pub fn dismiss(passage: Passage) {
+  claim cemetery.save never called
+
   @decisions.dismiss(suggestion_at(passage) else return)
   focus_after(passage, "dismiss")
 }
 
 pub fn give(passage: Passage, person: Int) {
+  claim cemetery.save never called
+
   someone = @proposal.people.get(person) else return
   @decisions.give(suggestion_at(passage) else return, someone.who)
 }

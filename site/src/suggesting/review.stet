@@ -93,6 +93,11 @@ type Owner = name(Size) | person(Size)
 data Offer { phrase: Phrase, owner: Owner?, is_shared: Bool, is_open: Bool }
 
 pub fn Review.proposal(self, stone: Stone, guess: Guess) -> Proposal {
+  // Nothing is suggested that has a marked word, or that was dismissed.
+  claim every it in result.suggestions {
+    is_unmarked(it.passage, stone) and not @dismissed.has((it.kind, it.passage))
+  }
+
   offers = guess.phrases
     .filter(phrase => is_unmarked(phrase.passage, stone))
     .map(phrase => @offer_of(phrase, stone, guess))
