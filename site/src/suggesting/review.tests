@@ -155,3 +155,45 @@ test "accepting one at a time, in any order, gives the people that Accept all do
 
   expect marks_by_person(one_by_one.stone) == marks_by_person(all_at_once.stone)
 }
+
+const scraps = [
+  "Jan", "Maja", "Lis", "ŁĘCCY", "z", "domu", "Żaków", "rodzina", "ur.", "zm.", "†", "*", "3",
+  "70lat", "V", "I", "maja", "1912", "1912r", "????", "?", "ok.", "1ok", "w", "żył", "lat", "roku",
+  "dnia", "i", "pół", "sie", "ż.", "–", "..", "(", "\n", "\n",
+]
+
+type Scraps = List<(u8, Bool)> where it.size <= 24
+
+test "any jumble of words gives suggestions that are accepted as if by hand" (
+  picks: Scraps,
+  marked: List<(u8, Kind)>,
+) {
+  text = picks
+    .map(
+      ((pick, is_run_on)) => Text("{scraps[pick % scraps.size]}{if is_run_on { "" } else { " " }}")
+    )
+    .join("")
+  var desk = desk_with(text)
+  all_words = words_of(text)
+  for (at, kind) in marked[..min(marked.size, 2)] {
+    word = all_words.get(at) else continue
+    desk.stone.add_mark(0, kind, Passage { start: word.start, end: word.end })
+  }
+
+  // The list tells its rows apart by where they start.
+  proposal = desk.proposal()
+  expect Set.of(proposal.suggestions.map(it => it.passage.start)).size == proposal.suggestions.size
+
+  var by_hand = copy desk.stone
+  for person in 0..proposal.people.size {
+    if person == by_hand.person_count { by_hand.add_person() }
+    for it in proposal.suggestions.filter(suggestion => suggestion.people.has(person)) {
+      first = all_words.first_where(word => it.passage.covers(word)) else panic("it has a word")
+      last = all_words.last_where(word => it.passage.covers(word)) else panic("it has a word")
+      by_hand.mark_for(:person(person), it.kind, Passage { start: first.start, end: last.end })
+    }
+  }
+
+  desk.accept_all()
+  expect desk.stone == by_hand
+}
