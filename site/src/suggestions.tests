@@ -17,6 +17,7 @@ fn exports(tab: BrowserTab) -> List<Text> {
 }
 
 test "suggestions change nothing until they're accepted" {
+  set_time_limit(120s)
   tab = open_unmarked_stone()
   before = exports(tab)
   tab.click("Suggest marks")

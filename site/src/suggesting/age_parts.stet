@@ -11,6 +11,9 @@ data Scan { first: Int, last: Int, numbers: Int = 0, units: Int = 0, unit_at: In
 // `given_names` has the places of the tokens that are known as given names.
 pub fn age_from(tokens: Tokens, first: Int, given_names: Set<Int>) -> Stretch? {
   if tokens.at(first).is_among(links) { return none }
+
+  // The first of "Żyła żył lat 70" is a surname.
+  if tokens.at(first).role == :lived and tokens.at(first + 1).role == :lived { return none }
   var scan = Scan { first, last: first - 1 }, age: Stretch? = none
   for at in first..tokens.all.size {
     if scan.meets_date(tokens, at, given_names) or scan.meets_another(tokens, at) { break }

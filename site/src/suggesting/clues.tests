@@ -115,6 +115,13 @@ test "a worn or a broken word doesn't come off a date or an age" {
   expect found(age) == "Age {age}"
 }
 
+test "the first of two days or months isn't dropped" {
+  date =
+    each("3 na 4 V 1912", "3 wzgl. 15 V 1890", "V/VI 1912", "V lub VI 1912", "MAJ–CZERWIEC 1912")
+  expect found("zm. w Krakowie{each(" ", "\n")}{date}") == "Died {date}"
+  expect found("zm. nie później niż 1912") == "Died nie później niż 1912"
+}
+
 test "a bare number isn't an age" {
   expect found(each("70", "żył 70", "w wieku 70", "aetatis suae 70", "1912 r.", "żył lat")) == ""
 }
@@ -131,6 +138,7 @@ test "a date and an age that run together are told apart" {
 test "what only stands beside an age is left out" {
   after = each("\n12", "\nD.O.M.", "\nz Żaków Anna", " i Anna", " po d?ugiej chorobie", "\nJ?ZEF")
   expect found("żył lat 70{after}") == "Age żył lat 70"
+  expect found("Jan Żyła\nżył lat 70") == "Age żył lat 70"
   expect found("żył lat 70\nżyła lat 60") == "Age żył lat 70 | Age żyła lat 60"
   expect found("żył lat 70, zm. w 71 roku") == "Age żył lat 70 | Age w 71 roku"
   expect found("zm. ????\nżył lat 70") == "Died ???? | Age żył lat 70"

@@ -57,6 +57,14 @@ fn is_month_here(tokens: Tokens, at: Int, part: DatePart, is_given_name: Bool) -
   if token.term == "i" and before.role != :number and not is_year(after) { return false }
   is_within = at > part.stretch.first
   if is_within and (is_numeral or (is_short_number(before) and is_year(after))) { return true }
+
+  // As in "V/VI 1912" and "MAJ LUB CZERWIEC 1912".
+  other_at = tokens.skip(at + 1, it => it.is_among(links))
+  is_first_of_two = tokens.at(other_at).role == :month
+    and (other_at > at + 1 or token.is_before_dash() or token.punctuation() == "/")
+    and is_year(tokens.at(other_at + 1))
+  if is_first_of_two and not is_given_name { return true }
+
   is_beside_number = after.role == :number and after.line == token.line
   if is_numeral {
     return token.text != "i" and (is_beside_number or before.is_sign())
@@ -83,9 +91,12 @@ fn is_inside(tokens: Tokens, at: Int, part: DatePart, given_names: Set<Int>) -> 
     return token.passage.start == (before.signs.last()?.end else before.passage.end)
   }
 
-  // As in "3 Okt. 1912" and "3 maja roku Pańskiego 1912".
-  is_near_year = is_year(tokens.at(at + 1)) or is_year(tokens.at(at + 2))
-  token.role == :plain and part.numbers > 0 and is_near_year and not given_names.has(at)
+  // As in "3 Okt. 1912", "3 maja roku Pańskiego 1912" and "3 wzgl. 15 V 1890".
+  after = tokens.at(at + 1)
+  is_near_more = is_year(after)
+    or is_year(tokens.at(at + 2))
+    or (is_short_number(before) and is_short_number(after) and before.line == token.line)
+  token.role == :plain and part.numbers > 0 and is_near_more and not given_names.has(at)
 }
 
 // With no digit left, "????" is as likely to be "maja", unless a dash sets it apart.

@@ -18,7 +18,7 @@ pub type Role =
   | plain
 
 // These make no sense after a date or an age, so there they begin something else.
-pub const leading_hedges = "przed po od nie miedzy pomiedzy ukoncze- dozy-"
+pub const leading_hedges = "przed po od nie niz miedzy pomiedzy ukoncze- dozy-"
 
 // These suit an age better than a date. A hedge of two words is written as one.
 pub const amount_hedges = """
@@ -32,7 +32,7 @@ pub const hedges = """
   """
 
 // These join two amounts or two dates, as in "1850 lub 1851" and "70 lat bez 3 dni".
-pub const links = "i and a lub albo badz czy or do bez"
+pub const links = "i and a lub albo badz czy or do na bez"
 
 pub const day_words = "d dn dnia dniu dniem die"
 pub const life_words = "zycia swego wieku"
