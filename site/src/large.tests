@@ -27,3 +27,15 @@ test "a stone that's nearly all worn still gets an answer" {
   mark(tab, "lat", "?5", "Age")
   expect ranges(tab) == ["3 Jan 1000 – 23 Dec 1994", "11 Jan 1005 – 31 Dec 1999"]
 }
+
+test "a stone of 99 people is suggested, with a name from among two thousand other stones" {
+  set_time_limit(120s)
+  stones = List.filled_by(2000, i => Stone { ..examples[i % 2], place: "Grave-{i}" })
+  tab = open_tab("/")
+  import_file(tab, "large.json", write_backup(Backup { stones }))
+  add_stone(tab, "Helenka Kot\nzm. 3 V 1912\nżyła lat 70\n".repeat(99))
+  tab.click("Suggest marks")
+  expect tab.is_visible("396 suggestions to check")
+  tab.click("Accept all")
+  expect ranges(tab).count(range => range == "4 May 1841 – 3 May 1842") == 99
+}
