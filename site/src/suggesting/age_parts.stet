@@ -110,8 +110,9 @@ fn Scan.bridges(self, tokens: Tokens, at: Int) -> Bool {
 // Whether a date begins here, as it does at the "dnia" of "żył lat 70 dnia 3 V 1912".
 fn Scan.meets_date(self, tokens: Tokens, at: Int, given_names: Set<Int>) -> Bool {
   token = tokens.at(at)
+  if token.role is not :number | :spelled | :unit | :worn { return false }
   is_due = @numbers > @units and unit_after(tokens, at) is not none
-  if (is_due and not token.is_among("d dnia")) or @ends_with_hedge(tokens, at) { return false }
+  if is_due and not token.is_among("d dnia") { return false }
   date = date_part_from(tokens, at, given_names) else return false
   if not date.is_sure(tokens) { return false }
 
