@@ -1,12 +1,14 @@
 // Finds how far the words of an age run, whether or not they can be read.
+import ../dates/ages { Unit }
 import ../reading/age_phrase { lived_words, unit_named }
 import ./amounts { is_life_word, is_short_number, is_suffix, is_year, unit_after }
 import ./date_parts { date_part_from }
 import ./tokens { Stretch, Token, Tokens }
-import ./vocabulary { amount_hedges, could_begin, hedges, leading_hedges, links }
+import ./vocabulary { amount_hedges, could_be_unit, could_begin, hedges, leading_hedges, links }
 
-// What's been seen of an age. `last` is the last token that's surely part of it.
-data Scan { first: Int, last: Int, numbers: Int = 0, units: Int = 0, unit_at: Int = -1 }
+// What's been seen of an age. `last` is the last token that's surely part of it, and
+// `unit` is the last one that's legible.
+data Scan { first: Int, last: Int, numbers: Int = 0, units: Int = 0, unit: Unit? = none }
 
 // `given_names` has the places of the tokens that are known as given names.
 pub fn age_from(tokens: Tokens, first: Int, given_names: Set<Int>) -> Stretch? {
@@ -42,11 +44,12 @@ fn Scan.add(edit self, tokens: Tokens, at: Int) -> Bool {
     :spelled => if before.role != :spelled { @numbers += 1 }
     :unit => {
       @units += 1
-      @unit_at = at
+      @unit = unit_named(token.term).map(((unit, _)) => unit)
 
       // Without a number, the "D." on a new line is more likely to be that of "D.O.M.".
       if @units > @numbers and token.term.size == 1 and tokens.begins_line(at) { return true }
     }
+    :worn if @units == 0 and could_be_unit(token.term) and not is_opening(after) => @units = 1
     :worn if follows_on => {}
     :hedge if @ends_with_hedge(tokens, at) => {}
     else => {
@@ -121,7 +124,7 @@ fn Scan.meets_date(self, tokens: Tokens, at: Int, given_names: Set<Int>) -> Bool
   if @units > @numbers { return is_full and tokens.begins_line(at) }
 
   // A year by itself doesn't take the end of "lat 70 lub 71" or "lat 70 i p?ł" for its month.
-  is_tied = tokens.begins_line(at + 1) or tokens.at(at - 1).is_among(links)
+  is_tied = tokens.at(date.stretch.last).line != token.line or tokens.at(at - 1).is_among(links)
   is_full or is_year(token) or not is_tied
 }
 
@@ -140,11 +143,6 @@ fn Scan.meets_another(self, tokens: Tokens, at: Int) -> Bool {
   }
 
   next_at = unit_after(tokens, at) else return true
-  rank_of(tokens.at(next_at)) <= rank_of(tokens.at(@unit_at))
-}
-
-// Years come first, and days last.
-fn rank_of(token: Token) -> Int {
-  (unit, _) = unit_named(token.term) else panic("the token is a unit")
-  Int(unit)
+  (next_unit, _) = unit_named(tokens.at(next_at).term) else return false
+  @unit is some(unit) and Int(next_unit) <= Int(unit)
 }

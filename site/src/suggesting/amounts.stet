@@ -1,7 +1,8 @@
 // Tells a number that counts an age, as in "70 lat", from one that's part of a date.
 import ../reading/age_phrase { ordinal_suffixes }
+import ../reading/months { months_for }
 import ./tokens { Token, Tokens }
-import ./vocabulary { day_words, life_words, links }
+import ./vocabulary { could_be_unit, day_words, life_words, links }
 
 // A doubtful year such as "1912?" counts too.
 pub fn is_year(token: Token) -> Bool {
@@ -32,7 +33,7 @@ pub fn is_suffix(tokens: Tokens, at: Int) -> Bool {
 pub fn unit_after(tokens: Tokens, first: Int) -> Int? {
   for at in first..tokens.all.size {
     (before, token) = (tokens.at(at - 1), tokens.at(at))
-    if token.role == :unit { return at }
+    if token.role == :unit or (at > first and is_worn_unit(tokens, at)) { return at }
     if is_short_number(token) {
       is_another = before.has_digit() and (before.punctuation() == "." or tokens.begins_line(at))
       if at > first and is_another { return none }
@@ -42,6 +43,15 @@ pub fn unit_after(tokens: Tokens, first: Int) -> Int? {
   }
 
   none
+}
+
+// What's left of "roku" or "lat", unless the rest of a date follows it.
+fn is_worn_unit(tokens: Tokens, at: Int) -> Bool {
+  (token, after) = (tokens.at(at), tokens.at(at + 1))
+  token.role == :worn
+    and could_be_unit(token.term)
+    and months_for(token.term).is_empty()
+    and (after.line != token.line or after.role is not :month | :number)
 }
 
 // These units are words of a date too.

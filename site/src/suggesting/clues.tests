@@ -98,7 +98,8 @@ const whole_ages = listed("""
   70-75 lat | lat 70 lub\n71 | w 70 lub w 71 roku | ponad 70 lat | lat 70 z górą | 70 lat bez 3 dni |
   żył lat 7_ | ż?ł lat 70 | ??? w 70 roku | żył lat 70 i p?ł | LAT DWADZIEŚCIA\nP?ĘĆ |
   prze-\nszło lat 40 | żył zaledwie 3 dni | ośmdziesiąt pięć lat | w dwudziestem trzecim roku |
-  70 rok życia ukończywszy | nie ukończywszy 20 lat | żył 2 lata, zm. w 3 miesiącu | 70 lat\nżycia
+  70 rok życia ukończywszy | nie ukończywszy 20 lat | żył 2 lata, zm. w 3 miesiącu | 70 lat\nżycia |
+  żył l?t 70 | w 70 r?ku | żył lat 2 m. 3 d. 5
   """)
 
 test "an age is taken whole, even if it can't be read" {

@@ -61,6 +61,8 @@ const units =
 const clue_words =
   "{hedges} {links} {life_words} {lived_words} {units} {number_stems} {other_numbers}"
 
+pub fn could_be_unit(term: Str) -> Bool { units.words().any(unit => could_spell(term, unit)) }
+
 // Whether what's legible of a worn word could begin a word of a date or an age.
 pub fn could_be_clue_word(term: Str) -> Bool {
   not months_for(term).is_empty() or could_begin(term, clue_words)
