@@ -129,6 +129,13 @@ fn widened(found: Found, tokens: Tokens, limit: Int) -> CluePhrase {
   is_after_sign = tokens.at(stretch.first - 1).is_among("ur urodzil urodzila")
   if is_after_sign and could_spell(tokens.at(stretch.first).term, "sie") { stretch.first -= 1 }
 
+  // "zm. przed wojną 1914" needn't be in 1914.
+  is_after_event = tokens.at(stretch.first - 3).is_sign()
+    and tokens.at(stretch.first - 2).role == :hedge
+    and tokens.at(stretch.first - 1).role == :plain
+    and not tokens.begins_line(stretch.first)
+  if is_after_event and is_year(tokens.at(stretch.first)) { stretch.first -= 2 }
+
   // As in "1912 lub później" and "70 rok ukończywszy", but not "1912 blisko Lwowa".
   at = tokens.skip(found.next, it => it.is_among(links))
   word = tokens.at(at)

@@ -120,6 +120,8 @@ test "the first of two days or months isn't dropped" {
   date =
     each("3 na 4 V 1912", "3 wzgl. 15 V 1890", "V/VI 1912", "V lub VI 1912", "MAJ–CZERWIEC 1912")
   expect found("zm. w Krakowie{each(" ", "\n")}{date}") == "Died {date}"
+  expect found("zm. przed wojną 1914") == "Died przed wojną 1914"
+  expect found("zm. po chorobie 3 V 1912") == "Died 3 V 1912"
   expect found("zm. nie później niż 1912") == "Died nie później niż 1912"
 }
 
