@@ -75,10 +75,10 @@ test "a family's grave, in capitals" {
 test "clues that can't be read are suggested whole, and flagged" {
   tab = suggest_for("Józef Nowak\nur. około 1850\nzm. 3/15 V 1890\nżył przeszło lat 40")
   expect tab.texts(css(".suggestions li:has(.warning) .carved"))
-    == ["około 1850", "3/15 V 1890", "żył przeszło lat 40"]
+    == ["około 1850", "żył przeszło lat 40"]
   expect suggested(tab).size == 5
   tab.click("Accept all")
-  expect ranges(tab) == ["Unknown", "Unknown"]
+  expect ranges(tab) == ["15 May 1890 or earlier", "15 May 1890"]
 }
 
 test "the words around a date aren't taken for a part of it" {

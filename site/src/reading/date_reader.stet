@@ -3,6 +3,7 @@ import text_search
 import unicode
 import ../dates/calendar { Day, Month, date_of, first_day, month_in }
 import ../dates/day_set { DaySet, Span }
+import ../dates/old_style
 import ./months { could_spell, every_month, month_names, months_for }
 import ./words { Word, is_among, is_number }
 import ./worn { could_be }
@@ -24,13 +25,93 @@ const fillers = """
 data Parts { day: Text = "", month: Text = "", year: Text = "" }
 
 pub fn read_date(text: Str) -> DateReading? {
+  read_single_date(text) else try read_double_date(text)
+}
+
+fn read_single_date(text: Str) -> DateReading? {
+  parts = try parts_in(text)
+  DateReading { days: try parts.possible_days(), meaning: parts.meaning() }
+}
+
+fn parts_in(text: Str) -> Parts? {
   terms = date_terms(text)
-  parts = try parts_of(terms.filter(term => not is_among(term, fillers)))
+  parts = try parts_of(without_fillers(terms))
   if parts.day.is_empty() and could_be_the_day(parts.month, terms) { return none }
   if parts.day.is_empty() and could_be_a_filler(parts.month) { return none }
   if could_be_cut_elsewhere(parts, text) or has_gap(parts, text) { return none }
   if could_be_day_before_month(parts, terms, text) { return none }
-  DateReading { days: try parts.possible_days(), meaning: parts.meaning() }
+  parts
+}
+
+fn without_fillers(terms: [Text]) -> List<Text> {
+  terms.filter(term => not is_among(term, fillers))
+}
+
+// One day in the old style and then in the new, as in "3/15 maja 1890" and "25 V (6 VI) 1890".
+fn read_double_date(text: Str) -> DateReading? {
+  (first, second) = try halves_of(text)
+  as_carved = try second.possible_days()
+  days = try new_style_days(first, second)
+  shared = if first.month.is_empty() { "month" } else { "year" }
+  var meaning = second.meaning(style: ", new style")
+  if days != as_carved {
+    meaning += " The {shared} may be the old-style day's, so it could also be a {shared} later."
+  }
+
+  DateReading { days, meaning }
+}
+
+// Any slash may be the one between the halves, as the second is in "25/V/6/VI 1890".
+fn halves_of(text: Str) -> (Parts, Parts)? {
+  for sign in words.words_of(text) {
+    if sign.text is not "/" | "(" { continue }
+    before = text.slice(0, sign.start) else panic("words are whole letters")
+    after = text.slice(sign.end, text.size) else panic("words are whole letters")
+    terms = without_fillers(date_terms(before))
+    if terms.size > 3 { break }
+    first = first_half(terms) else continue
+    second = parts_in(if sign.text == "(" { try unbracketed(after) } else { after }) else continue
+    if second.day.is_empty() or (second.year.is_empty() and not first.year.is_empty()) { continue }
+    if not has_digit(first.month) and not has_digit(second.month) { return (first, second) }
+  }
+
+  none
+}
+
+fn first_half(terms: [Text]) -> Parts? {
+  match terms {
+    [day] if is_day(day) => Parts { day }
+    [day, month] if is_day(day) => Parts { day, month }
+    [day, month, year] if is_day(day) and is_year(year) => Parts { day, month, year }
+    else => none
+  }
+}
+
+// What follows an opening bracket, without the closing one, which a mark may stop short of. The
+// "(?)" of "25 (?) V 1890" is a doubt about the 25, and not a worn day.
+fn unbracketed(text: Str) -> Text? {
+  (inside, rest) = text.cut(')')
+  if unicode.trim(inside) == "?" { none } else { "{inside} {rest else ""}" }
+}
+
+// This is none unless the halves can be the same day, since "3/4 V 1890" may be on either.
+fn new_style_days(first: Parts, second: Parts) -> DaySet? {
+  as_carved = try second.possible_days()
+  old_months = months_in(
+    if first.year.is_empty() { second.years() } else { first.years() },
+    if first.month.is_empty() { second.months() } else { first.months() },
+  )
+
+  // Where the month or the year is carved once, the halves may lie on either side of its end.
+  step = if first.month.is_empty() { 1 } else if first.year.is_empty() { 12 } else { 0 }
+  old_days = old_style.days_within(old_months + old_months.map(it => it - step), first.days())
+  if as_carved.intersection(old_days).is_empty() { return none }
+
+  // Then it may also be the first half's, so "25 XII/6 I 1890" could be in 1891.
+  later_months = months_in(second.years(), second.months()).map(it => Month(it + step))
+  later = days_within(later_months, second.days())
+    .intersection(old_style.days_within(old_months, first.days()))
+  DaySet.of(as_carved.spans + later.spans)
 }
 
 // Without its tail, the "się" of "urodził się" would be "sie" for August. So it's given as "się",
@@ -65,7 +146,7 @@ const words_before_a_year = "r rok roku anno"
 // whose month is missing or was passed over, as in "dnia 3 1912", "3-go 1912" and "3 st. 1912". In
 // "3 ????", what looks like the year may be all that's left of "maja".
 fn could_be_the_day(month: Str, terms: [Text]) -> Bool {
-  if not month.bytes.any(byte => byte.is_digit()) { return false }
+  if not has_digit(month) { return false }
   at = terms.find(month) else panic("the month is one of the terms")
   next = terms[at + 1]
   (at > 0 and is_among(terms[at - 1], words_before_a_day))
@@ -117,6 +198,7 @@ fn could_be_day_before_month(parts: Parts, terms: [Text], text: Str) -> Bool {
     and not ["-", "–", ".", "/", " ", ". "].any(sign => text.contains(in_order.join(sign)))
 }
 
+fn has_digit(term: Str) -> Bool { term.bytes.any(byte => byte.is_digit()) }
 fn is_full_year(term: Str) -> Bool { is_number(term) and term.size == 4 }
 fn is_year(term: Str) -> Bool { is_number(term) and term.size is 2 | 4 }
 fn is_day(term: Str) -> Bool { is_number(term) and term.size <= 2 }
@@ -172,12 +254,12 @@ fn Parts.days(self) -> List<Int> {
   worn.readings(if @day.is_empty() { "??" } else { @day }).filter(day => 1 <= day <= 31)
 }
 
-fn Parts.meaning(self) -> Text {
+fn Parts.meaning(self, style: Str = "") -> Text {
   names = @months().map(month => Text(month_names[month - 1]))
   month = if @month.has('?') or @month.is_empty() { @month.upper_ascii() } else { names[0] }
   day: Text = if @day.is_empty() { "Any day in" } else { @day }
   var sentences: List<Text> = [
-    [day, month, @full_year()].filter(part => not part.is_empty()).join(" "),
+    [day, month, @full_year()].filter(part => not part.is_empty()).join(" ") + style,
   ]
   if @day.has('?') {
     sentences.push("The day could be {worn.number_choices(@days())}")
@@ -202,7 +284,11 @@ fn matching_days(years: [Int], months: [Int], days: [Int]) -> DaySet {
     if years.has(date.year) and months.has(date.month) and days.has(date.day) { result.has(day) }
   }
 
-  days_within(years.flat_map(year => months.map(month => month_in(year, month))), days)
+  days_within(months_in(years, months), days)
+}
+
+fn months_in(years: [Int], months: [Int]) -> List<Month> {
+  years.flat_map(year => months.map(month => month_in(year, month)))
 }
 
 fn days_within(months: [Month], days: [Int]) -> DaySet {
