@@ -120,7 +120,7 @@ fn Scan.meets_date(self, tokens: Tokens, at: Int, given_names: Set<Int>) -> Bool
   if not date.is_sure(tokens) { return false }
 
   // A unit keeps the number that it's waiting for, unless a full date needs it.
-  is_full = date.has_year and date.numbers + (if date.has_month { 1 } else { 0 }) == 3
+  is_full = date.is_full(tokens)
   if @units > @numbers { return is_full and tokens.begins_line(at) }
 
   // A year by itself doesn't take the end of "lat 70 lub 71" or "lat 70 i p?ł" for its month.

@@ -98,11 +98,16 @@ fn is_one_range(first: DatePart, second: DatePart, tokens: Tokens, after_earlier
 
 // Whether a part is more of the date before it.
 fn goes_on(date: DatePart, part: DatePart, following: read DatePart?, tokens: Tokens) -> Bool {
-  next = tokens.skip(date.next, it => it.is_among(links) or it.role == :hedge)
+  next = tokens.skip(date.next, it => it.is_among(links) or it.role is :hedge | :worn)
   if next < part.stretch.first { return false }
   if following is some(death) and is_pair(part, death, tokens) { return false }
   (last, first) = (tokens.at(date.next - 1), tokens.at(part.stretch.first))
-  start = tokens.skip(date.next, it => is_opening(it) or it.role == :worn or it.is_among(links))
+
+  // A lone "?" may be the "r." that closes the first half of a double date.
+  start = tokens.skip(date.next, it => {
+    is_opening(it) or it.role == :worn or it.term == "?" or it.is_among(links)
+  })
+
   is_tied = tokens.all[date.next..start].any(could_be_link)
     or tokens.all[date.next - 1..start].any(is_before_tie)
   if is_tied { return true }
@@ -149,15 +154,25 @@ fn widened(found: Found, tokens: Tokens, limit: Int) -> CluePhrase {
 
   // The dash after a birth only leads to the death.
   end = if found.kind == :birth { passage.end } else { end_of(stretch, tokens) else passage.end }
-  CluePhrase { stretch, passage: Passage { start, end }, kind: found.kind }
+  closed = closing_bracket(stretch, found.next, tokens) else end
+  CluePhrase { stretch, passage: Passage { start, end: closed }, kind: found.kind }
+}
+
+// Where a round bracket that's open at a phrase's end is closed, as in "25 V 1905 (7 VI 1905 r.)".
+// `next` is the token after any closing "r.".
+fn closing_bracket(stretch: Stretch, next: Int, tokens: Tokens) -> Size? {
+  inside = tokens.all[stretch.first..stretch.last].map(it => it.punctuation()).join("")
+  if inside.count("(") <= inside.count(")") { return none }
+  signs = tokens.all[stretch.last..max(next, stretch.last + 1)].flat_map(it => it.signs)
+  sign = try signs.first_where(it => it.text != ".")
+  if sign.text == ")" { sign.end } else { none }
 }
 
 // Where a phrase ends, if that's in the signs after its last token.
 fn end_of(stretch: Stretch, tokens: Tokens) -> Size? {
   (last, after) = (tokens.at(stretch.last), tokens.at(stretch.last + 1))
-  opened = tokens.all[stretch.first..stretch.last].any(it => it.punctuation().has('('))
   if last.signs.first() is some(sign) {
-    if sign.text == "]" or (sign.text == ")" and opened) { return sign.end }
+    if sign.text == "]" { return sign.end }
     if sign.text == "." and last.is_among("r z l m d mies tyg") { return sign.end }
   }
 

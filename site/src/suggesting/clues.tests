@@ -83,6 +83,49 @@ test "what only stands beside a date is left out" {
   expect found("ur. 3.V.12 – zm. 4.V.80") == "Born 3.V.12 | Died 4.V.80"
 }
 
+const double_dates = listed("""
+  3/15 Maja 1890 | 3/15.V.1890 | 3 (15) maja 1890 | dnia 3 / 15\nMAJA 1890 | 3\n(15)\nMaja\n1890 |
+  3-go/15-go maja 1890 | d. 3/d. 15 maja 1890 | 3/1? V 1890 | ?/?? V 18?? | 25 Maja/6 Czerwca 1890 |
+  25 V (6 VI) 1890 | 25 Kwietnia/7 Maja 1890 | 25 MAJA\n(6 CZERWCA)\n1890 | 25 XII/6 I 1890 |
+  25/V/6/VI 1890 | 25 Lis./7 Gru. 1890 | 25 V 1905/7 VI 1905 | 25 V 1905 (7 VI 1905) |
+  25 Maja 1905/7 Czerwca 1905 | 25 Maja 1905 r./7 Czerwca 1905 | 25 V 1905 r. (7 VI 1905 r.) |
+  25 V 1905 /\n7 VI 1905 | 25 V 1905\n(dnia 7 VI 1905) | 25.V.1905/7.VI.1905 | 25 V 19?5/7 V? 1905 |
+  25 Kwietnia 1905 (8 Maja 1905) | 31 XII 1890/12 I 1891 | 25 V 1905r./7 VI 1905
+  """)
+
+test "a double date is one date, after a sign or on either side of a dash" {
+  date = double_dates[each(0..double_dates.size)]
+  expect read_clue(:death, date) is not none
+  for text in ["ur. {date} zm. {date}", "* {date} – {date}", "{date}-{date}", "({date} – {date})"] {
+    expect found(text) == "Born {date} | Died {date}"
+  }
+
+  expect found("{date} – 1950\n1850 – {date}")
+    == "Born {date} | Died 1950 | Born 1850 | Died {date}"
+  expect found("ur. {date} – {date} zm. 1950") == "Born {date} – {date} | Died 1950"
+}
+
+test "a double date is told from an age beside it" {
+  date = double_dates[each(0..double_dates.size)]
+  age = each("żył lat 70", "w wieku 70 lat", "w 70 roku życia")
+  expect found("zm. {date} {age}") == "Died {date} | Age {age}"
+  expect found("zm. {age} {date}") == "Age {age} | Died {date}"
+  expect found("{age}\nzm. {date}") == "Age {age} | Died {date}"
+}
+
+test "halves that can't be read are still one date, but two dates aren't" {
+  date = each(
+    "25 V 1905 ?. (7 VI 1905)",
+    "25 V 1905 około ?. (7 VI 1905 r.)",
+    "25 V 1905\n?koło\nr.\n(7 VI 1905)",
+  )
+  expect found("zm. {date}") == "Died {date}"
+  expect found("3 V 1905 – (7 VI 1905)") == "Born 3 V 1905 | Died 7 VI 1905"
+  expect found("25 V 1905/6 VI 1905 – 1950") == "Born 25 V 1905/6 VI 1905 | Died 1950"
+  expect found("1901 – 3 V 1974 /\n5 VI 1905 – 1980")
+    == "Born 1901 | Died 3 V 1974 | Born 5 VI 1905 | Died 1980"
+}
+
 test "a sie that may be się keeps the sign that tells" {
   text = each("urodził sie 1850", "ur. si? 1850", "ur. sie 1850")
   expect found(text) == "Born {text}"
@@ -151,7 +194,8 @@ test "what only stands beside an age is left out" {
 const plain_dates = listed("""
   1912 | 3 V 1912 | 13.05.1912 | dnia 3 maja 1912 | 3-go maja 1912 | d. 3 1912 | maj 1912 | 3 sie 1912 |
   3 V 12 | 3 maja | 1912-05-03 | 3/15 V 1890 | 1912/13 | roku 1912 | 1850 lub 1851 | 3 I 1912 |
-  3V 1912r | 3 V 19.. | 31 XII 1890 / 12 I 1891 | 1912 dnia 3 maja
+  3V 1912r | 3 V 19.. | 31 XII 1890 / 12 I 1891 | 1912 dnia 3 maja | 3 (15) maja 1890 |
+  25 Maja / 6 Czerwca 1890 | 25 XII (6 I) 1890 | 25 Maja 1905 r. (7 Czerwca 1905)
   """)
 
 const plain_ages = listed("""

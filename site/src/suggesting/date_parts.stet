@@ -37,6 +37,7 @@ pub fn date_part_from(tokens: Tokens, first: Int, given_names: Set<Int>) -> Date
       if token.role is :number | :spelled { part.numbers += 1 }
       if is_year(token) { part.has_year = true }
       if is_year(token) and ends_date(tokens, at) {
+        if part.numbers > 1 and is_carved_again(tokens, at) { continue }
         part.stretch.last = end_of_year(tokens, at, is_first: at == start)
         break
       }
@@ -106,6 +107,28 @@ fn ends_date(tokens: Tokens, year_at: Int) -> Bool {
     or (year.is_before_dash() and year.punctuation() != tokens.at(year_at - 1).punctuation())
 }
 
+// Whether the second half of a double date follows this year, as in "25 V 1905/7 VI 1905". A date
+// that's years away is more likely to be someone else's.
+fn is_carved_again(tokens: Tokens, year_at: Int) -> Bool {
+  end = if is_closing(tokens, year_at + 1) { year_at + 1 } else { year_at }
+  if not is_before_half(tokens.at(end)) { return false }
+  day_at = tokens.skip(end + 1, is_opening)
+  other_at = tokens.skip(day_at, it => {
+    is_short_number(it) or it.role is :month | :worn or is_opening(it) or it.is_among(inner_words)
+  })
+
+  (year, other) = (tokens.at(year_at), tokens.at(other_at))
+  if other_at < day_at + 2 or not is_year(other) { return false }
+  match (year.term.to_int(), other.term.to_int()) {
+    (some(first), some(second)) => 0 <= second - first <= 1
+    else => true
+  }
+}
+
+fn is_before_half(token: Token) -> Bool {
+  token.signs.any(sign => sign.text is "/" | "(") and not token.is_before_dash()
+}
+
 // The last token of "1912-05-03" or of "1890/91".
 fn end_of_year(tokens: Tokens, at: Int, is_first: Bool) -> Int {
   (year, second, third) = (tokens.at(at), tokens.at(at + 1), tokens.at(at + 2))
@@ -140,6 +163,17 @@ pub fn DatePart.is_sure(self, tokens: Tokens) -> Bool {
   (before, last) = (tokens.at(@stretch.first - 1), tokens.at(@stretch.last))
   @has_year
     and (last.has_digit() or last.is_before_dash() or before.is_sign() or before.is_before_dash())
+}
+
+// Whether it has a day, a month and a year, and no other number unless it's a double date.
+pub fn DatePart.is_full(self, tokens: Tokens) -> Bool {
+  words = tokens.all[@stretch.first..@stretch.last + 1]
+  is_double = @has_month
+    and words.count(is_short_number) == 2
+    and words.find_where(is_short_number) is some(first_day)
+    and words.find_last_where(is_short_number) is some(second_day)
+    and words[first_day..second_day].any(is_before_half)
+  @has_year and (is_double or @numbers + (if @has_month { 1 } else { 0 }) == 3)
 }
 
 // Whether it begins as "dnia 3" does, which could otherwise be an age of three days.
