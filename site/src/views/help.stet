@@ -5,6 +5,7 @@ import ../state/commands
 
 const readings = [
   ("3 maja 19?2", "One ? is one worn digit, and every digit is tried."),
+  ("3/15 maja 1890", "One day in both calendars. The second, new style, is taken."),
   ("żył lat 70", "“Lived 70 years”: died after the 70th birthday."),
   ("w 70 roku życia", "“In the 70th year”: died before the 70th birthday."),
   ("70", "Could mean either, so both are allowed."),
