@@ -98,6 +98,9 @@ pub fn DaySet.range(self) -> Span? {
 // Numbers in runs, so that 1, 2, 3 and 7 become 1 to 3, and 7 to 7.
 pub fn runs_of(numbers: [Int]) -> List<Span> {
   claim every number in numbers { result.any(run => run.first <= number <= run.last) }
+  claim every number: Int {
+    if result.any(run => run.first <= number <= run.last) { numbers.has(number) }
+  }
 
   DaySet.of(numbers.map(number => Span { first: number, last: number })).spans
 }

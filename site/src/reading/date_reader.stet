@@ -25,6 +25,9 @@ const fillers = """
 data Parts { day: Text = "", month: Text = "", year: Text = "" }
 
 pub fn read_date(text: Str) -> DateReading? {
+  // What can be read as a single date is never taken for a double one.
+  claim if read_single_date(text) is some(single) { result == single }
+
   read_single_date(text) else try read_double_date(text)
 }
 
@@ -96,22 +99,54 @@ fn unbracketed(text: Str) -> Text? {
 
 // This is none unless the halves can be the same day, since "3/4 V 1890" may be on either.
 fn new_style_days(first: Parts, second: Parts) -> DaySet? {
+  // The first half never rules out a day that the second would have by itself.
+  claim if result is some(days) {
+    second.possible_days() is some(own) and every day: Day {
+      if own.has(day) { days.has(day) }
+    }
+  }
+
+  // It's read only if one of those days could be the first half's day of the month, old style.
+  claim if result is not none {
+    second.possible_days() is some(own) and any day: Day {
+      own.has(day) and any month: Month { old_style.falls_on(day, month, first.days()) }
+    }
+  }
+
+  // And it is read if both halves could be one day, with what the first lacks as in the second.
+  claim every day: Day {
+    every month in first.months_beside(second) {
+      if second.possible_days() is some(own)
+          and own.has(day)
+          and old_style.falls_on(day, month, first.days()) {
+        result is not none
+      }
+    }
+  }
+
   as_carved = try second.possible_days()
-  old_months = months_in(
-    if first.year.is_empty() { second.years() } else { first.years() },
-    if first.month.is_empty() { second.months() } else { first.months() },
-  )
+  old_months = first.months_beside(second)
 
   // Where the month or the year is carved once, the halves may lie on either side of its end.
   step = if first.month.is_empty() { 1 } else if first.year.is_empty() { 12 } else { 0 }
   old_days = old_style.days_within(old_months + old_months.map(it => it - step), first.days())
-  if as_carved.intersection(old_days).is_empty() { return none }
+  agreed = as_carved.intersection(old_days)
+  if agreed.is_empty() { return none }
+  prove as_carved.has(agreed.spans[0].first) and old_days.has(agreed.spans[0].first)
 
   // Then it may also be the first half's, so "25 XII/6 I 1890" could be in 1891.
   later_months = months_in(second.years(), second.months()).map(it => Month(it + step))
   later = days_within(later_months, second.days())
     .intersection(old_style.days_within(old_months, first.days()))
   DaySet.of(as_carved.spans + later.spans)
+}
+
+// The months that a first half could be in, if what it lacks is as in the second.
+fn Parts.months_beside(self, second: Parts) -> List<Month> {
+  months_in(
+    if @year.is_empty() { second.years() } else { @years() },
+    if @month.is_empty() { second.months() } else { @months() },
+  )
 }
 
 // Without its tail, the "się" of "urodził się" would be "sie" for August. So it's given as "się",
