@@ -72,17 +72,23 @@ fn halves_of(text: Str) -> (Parts, Parts)? {
     after = text.slice(sign.end, text.size) else panic("words are whole letters")
     terms = without_fillers(date_terms(before))
     if terms.size > 3 { break }
-    first = first_half(terms) else continue
-    second = parts_in(if sign.text == "(" { try unbracketed(after) } else { after }) else continue
-    if second.day.is_empty() or (second.year.is_empty() and not first.year.is_empty()) { continue }
-    if not has_digit(first.month) and not has_digit(second.month) { return (first, second) }
+    first = half_of(terms) else continue
+    rest: Text = if sign.text == "(" { try unbracketed(after) } else { after }
+    second = half_of(without_fillers(date_terms(rest))) else continue
+
+    // The second half has to be a date by itself, and have any year that the first has.
+    if parts_in(rest) == second and (first.year.is_empty() or not second.year.is_empty()) {
+      return (first, second)
+    }
   }
 
   none
 }
 
-fn first_half(terms: [Text]) -> Parts? {
+// A half begins with its day, and its month isn't in digits.
+fn half_of(terms: [Text]) -> Parts? {
   match terms {
+    [_, month, ..] if has_digit(month) => none
     [day] if is_day(day) => Parts { day }
     [day, month] if is_day(day) => Parts { day, month }
     [day, month, year] if is_day(day) and is_year(year) => Parts { day, month, year }

@@ -405,6 +405,10 @@ test "a double date in full is its second, with or without its closing bracket" 
   expect spans("29 II 1900/13 III 1900") == ["13.3.1900"]
 }
 
+test "a double date's year may be short or missing, as any other's may" {
+  expect spans("3/15 V 90") == spans("15 V 90") and spans("3 (15) maja") == spans("15 maja")
+}
+
 test "a slash in a single date doesn't make it a double one" {
   text = each("3/5 1912", "3/V 1912", "3/V/1912", "1912/5/3", "3 maja/1912")
   expect spans(text) == ["3.5.1912"] and read_date(text)?.meaning == "3 May 1912."
@@ -449,6 +453,7 @@ test "nothing is read from a double date that says more than is understood, or h
     "3/1?I 1890",
     "25 (?) V 1890",
     "25 ( ? ) V 1890",
+    "25/V/? 1890",
   )
   expect read_date(text) is none
 }
