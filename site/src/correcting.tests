@@ -1,7 +1,9 @@
 import test_tabs { BrowserTab, css }
 import ./records/backup { Backup, write_backup }
 import ./records/retyping { Edit, dated_stone, inscription_after, losses_after }
-import ./steps { add_stone, download, import_file, mark, open_empty_cemetery, ranges }
+import ./steps {
+  add_stone, download, import_file, mark, marked_words, open_empty_cemetery, ranges, suggest_for,
+}
 
 with test_tabs
 
@@ -84,4 +86,42 @@ test "whatever is done to each mark's words, the warnings count just what was lo
   expect warnings(tab) == []
   expect tab.texts(css(".findings .read-as")) == ["read as 1912", "read as 1914"]
   expect tab.texts(css(".set-aside .carved")) == ["X 1903", "XI 1904"]
+}
+
+// Accepts what's suggested for a stone, and then replaces some of its words.
+fn open_corrected(inscription: Str, words: Str, typed: Str) -> BrowserTab {
+  tab = suggest_for(inscription)
+  tab.click("Accept all")
+  tab.click("Edit text")
+  tab.type("Inscription", inscription.replace(words, typed))
+  tab
+}
+
+test "an age that's corrected keeps all its words, though one of the old ones has moved" {
+  set_time_limit(120s)
+  (age, corrected, birth) = each(
+    ("3 lata 5 mies.", "1 rok 3 mies.", "4 Jan 1911 – 3 Feb 1911"),
+    ("żył lat 3", "żył 3 dni", "30 Apr 1912"),
+  )
+  tab = open_corrected("Jan Kot\nzm. 3 V 1912\n{age}", age, corrected)
+  expect marked_words(tab) == ["Jan", "Kot", "3 V 1912", corrected]
+  expect warnings(tab) == [] and ranges(tab) == [birth, "3 May 1912"]
+}
+
+test "a date that's corrected keeps all its words, and takes none that are typed beside it" {
+  set_time_limit(120s)
+  (date, typed, marked, death) = each(
+    ("3.5.1944", "11.3.1944", "11.3.1944", "11 Mar 1944"),
+    ("1912", "3 V 1912", "1912", "1 Jan 1912 – 31 Dec 1912"),
+  )
+  tab = open_corrected("Jan Kot\nzm. {date}", date, typed)
+  expect marked_words(tab) == ["Jan", "Kot", marked]
+  expect warnings(tab) == [] and ranges(tab)[1] == death
+}
+
+test "a mark is removed with a warning if there's no telling which words are its own" {
+  set_time_limit(120s)
+  tab = open_corrected("Jan Kot\nzm. 3 V 1912\n3 lata", "3 lata", "1 rok 3 mies.")
+  expect marked_words(tab) == ["Jan", "Kot", "3 V 1912"]
+  expect warnings(tab) == ["This edit removed the words of 1 mark."]
 }
