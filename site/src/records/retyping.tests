@@ -179,3 +179,134 @@ pub fn losses_after(edits: [Edit]) -> Losses {
 test "whatever is done to each mark's words, just what was lost is counted" (edits: [Edit; 4]) {
   expect retyped(dated_stone(), inscription_after(edits)).losses == losses_after(edits)
 }
+
+// With so few words, a new one is often the same as an old one in another place.
+table Bit | text: Str {
+  three   | "3"
+  five    | "5"
+  years   | "lat"
+  stop    | "."
+}
+
+type Bits = List<Bit> where 1 <= it.size <= 5
+
+fn spelled(bits: [Bit]) -> Text { bits.map(bit => Text(bit.text)).join(" ") }
+
+// A stone on which each of these phrases is marked, for a person of its own.
+fn stone_with(phrases_on_it: [Text], between: Str) -> Stone {
+  var stone = Stone { inscription: "Jan zm. ", person_count: phrases_on_it.size }
+  for person, phrase in phrases_on_it {
+    start = stone.inscription.size
+    stone.marks.push(Mark {
+      person,
+      kind: :age,
+      passage: Passage { start, end: start + phrase.size },
+    })
+
+    stone.inscription += "{phrase}{between}"
+  }
+
+  stone
+}
+
+// Every phrase of so many words.
+fn phrases_of(size: Int) -> List<Text> {
+  var all = Bit.all.map(bit => Text(bit.text))
+  for _ in 1..size {
+    all = all.flat_map(start => Bit.all.map(bit => Text("{start} {bit.text}")))
+  }
+
+  all
+}
+
+test "when some of a mark's words are replaced by as many others, it covers them all" (
+  earlier: Bits,
+  own: Bits,
+  later: Bits,
+) {
+  for between in ["\n", " "] {
+    stone = stone_with([spelled(earlier), spelled(own), spelled(later)], between)
+    for typed in phrases_of(own.size) {
+      wanted = stone_with([spelled(earlier), typed, spelled(later)], between)
+      expect (stone.inscription, retyped(stone, wanted.inscription))
+        == (stone.inscription, Correction { stone: wanted, losses: Losses {} })
+    }
+  }
+}
+
+test "marks on lines of their own cover all their words, when each is retyped word for word" (
+  lines: [(Bits, [Bit; 5]); 3],
+) {
+  // The line's number keeps its phrase from passing for another that has moved.
+  stone = stone_with(List.filled_by(3, at => "{spelled(lines[at].0)} {at}"), "\n")
+  wanted =
+    stone_with(List.filled_by(3, at => "{spelled(lines[at].1[..lines[at].0.size])} {at}x"), "\n")
+  expect retyped(stone, wanted.inscription).stone == wanted
+}
+
+test "however a mark's words are retyped, it covers them all or is counted as removed" (own: Bits) {
+  for (between, inside) in [(" ", " "), ("\n", "\n"), (". ", " ")] {
+    stone = stone_with(["Kot", spelled(own), "Amen"], between)
+    for phrase in [1, 2, 3, 4].flat_map(phrases_of) {
+      // These are the old words with others beside them, which stay outside the mark.
+      if "{between.trim()} {phrase} {between}".contains(spelled(own)) { continue }
+      wanted = stone_with(["Kot", phrase.replace(" ", inside), "Amen"], between)
+      correction = retyped(stone, wanted.inscription)
+      (kept, typed) = (correction.stone.marks, wanted.marks[1].passage)
+      if kept is [_, mark, _] {
+        // Where a full stop ended the mark and another stood beside it, either may be the one
+        // that's left.
+        words = words_of(wanted.inscription)
+        stop = if between == ". " and own.has(:stop) { "." } else { "" }
+        extra = words.filter(word => mark.passage.covers(word) and not typed.covers(word))
+        is_whole = mark.passage.start <= typed.start and typed.end <= mark.passage.end
+        expect (wanted.inscription, is_whole, extra.filter(word => word.text != stop))
+          == (wanted.inscription, true, [])
+      }
+
+      expect (kept.first(), kept.last()) == (wanted.marks.first(), wanted.marks.last())
+      expect correction.losses.marks == 3 - kept.size
+    }
+  }
+}
+
+const ages = [
+  "3 lata", "3 lata 5 mies.", "1 rok 3 mies.", "żył lat 3", "żył 3 dni", "żył lat 5 i 3 dni",
+  "5 dni",
+]
+
+const deaths = ["3 V 1912", "5 V 1913", "3.5.1944", "11.3.1944", "1912", "V 1912", "3 maja"]
+
+test "when a date and the age below it are both retyped, neither is left on part of its words" {
+  (death, age) = (deaths[each(0..deaths.size)], ages[each(0..ages.size)])
+  stone = stone_with([death, age], "\n")
+  for new_death in deaths.filter(it => not it.contains(death)) {
+    for new_age in ages.filter(it => not it.contains(age)) {
+      wanted = stone_with([new_death, new_age], "\n")
+      strays = retyped(stone, wanted.inscription).stone.marks.filter(it => not wanted.marks.has(it))
+      expect (wanted.inscription, strays) == (wanted.inscription, [])
+    }
+  }
+}
+
+test "a mark that's corrected outlasts a correction beside it" {
+  stone = marked_stone("zm. 1912 r.\nżył lat 70", [(0, :death, "1912"), (0, :age, "żył lat 70")])
+  expect marks_of(retyped(stone, "zm. 1912 roku\nżył lat 71").stone)
+    == ["0 death 1912", "0 age żył lat 71"]
+
+  pair = stone_with(["3 V 1912", "żył lat 70"], each(" ", "\n"))
+  shifted = pair.inscription.replace("3 V", "V").replace("70", "około 70")
+  expect marks_of(retyped(pair, shifted).stone) == ["0 age V 1912", "1 age żył lat około 70"]
+}
+
+test "a corrected mark may be wrapped, but doesn't take in a line that's typed after it" {
+  stone = stone_with(["żył 2 lata i 5 dni"], "\n")
+  expect marks_of(retyped(stone, "Jan zm. żył 2 lata\n3 mies. i 5 dni").stone)
+    == ["0 age żył 2 lata\n3 mies. i 5 dni"]
+  expect retyped(stone_with(["Kowalsi"], "\n"), "Jan zm. Kowalski\nlekarz").losses.marks == 1
+}
+
+test "a full stop that's typed inside a mark isn't taken for the one after it" {
+  stone = stone_with(["1912"], ".")
+  expect retyped(stone, "Jan zm. 3.5.1913.").losses.marks == 1
+}
