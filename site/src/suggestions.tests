@@ -163,3 +163,41 @@ test "suggestions keep up with marking by hand, and a marked name is known on ot
   tab.click("Mark the names and dates")
   expect suggested(tab) == []
 }
+
+// Adds a stone, and accepts all that's suggested. Gives the people, and their births and deaths.
+fn taken(tab: BrowserTab, inscription: Str) -> (List<Text>, List<Text>) {
+  add_stone(tab, inscription)
+  tab.click("Suggest marks")
+  tab.click("Accept all")
+  (people_shown(tab), ranges(tab))
+}
+
+test "a person isn't lost after an infant who lived nearly a year" {
+  set_time_limit(120s)
+  (people, dates) =
+    taken(open_tab("/"), "Jan Kot\nzm. 1912\nżył niecały rok\nAnna Kot\nzm. 1920\nżyła lat 70")
+  expect people == ["Jan Kot", "Anna Kot"]
+  expect dates == [
+    "31 Dec 1912 or earlier",
+    "1 Jan 1912 – 31 Dec 1912",
+    "2 Jan 1849 – 31 Dec 1850",
+    "1 Jan 1920 – 31 Dec 1920",
+  ]
+}
+
+test "names and dates aren't lost after dożył or ukończeniu" {
+  set_time_limit(120s)
+  tab = open_tab("/")
+  (people, dates) =
+    taken(tab, "Jan Kot\ndożył sędziwego wieku\nzm. 3 V 1912\nAnna Kot\nur. 1850\nzm. 1920")
+  expect people == ["Jan Kot", "Anna Kot"]
+  expect dates[1..] == ["3 May 1912", "1 Jan 1850 – 31 Dec 1850", "1 Jan 1920 – 31 Dec 1920"]
+
+  (_, later) = taken(tab, "Jan Kot\nzm. 1912 po ukończeniu studiów\nAnna Kot\nzm. 1920")
+  expect later == [
+    "31 Dec 1912 or earlier",
+    "1 Jan 1912 – 31 Dec 1912",
+    "31 Dec 1920 or earlier",
+    "1 Jan 1920 – 31 Dec 1920",
+  ]
+}
