@@ -74,3 +74,28 @@ test "a marked given name is a person, and a word that's marked as something els
 }
 
 test "no text makes it panic" (text: Text) { _ = guessed(text) }
+
+// What follows some words on a stone, and is suggested the same with or without them.
+const sequels = [
+  "Anna Kot\nzm. 1920\nżyła lat 70", "ANNA KOT\nUR. 1850", "zm. 3 V 1912", "† 1912", "1901–1974",
+  "3 V 1901 – 4 VI 1974", "z Żaków Anna", "żył lat 70", "w 70 roku życia", "RODZINA NOWAKÓW",
+]
+
+test "words that aren't suggested hide nothing that follows them" {
+  words = each(
+    "żył niecały rok",
+    "niecały rok",
+    "żyła niecały miesiąc",
+    "dożył sędziwego wieku",
+    "DOŻYWSZY STAROŚCI",
+    "po ukończeniu studiów",
+    "przeżył wojnę",
+    "z górą wiek",
+  )
+  for sequel in sequels {
+    for between in ["\n", ".\n", " –\n"] {
+      with_them = "Jan Kot\nur. 1840\n{words}{between}{sequel}"
+      expect (with_them, guessed(with_them)) == (with_them, guessed("Jan Kot\nur. 1840.\n{sequel}"))
+    }
+  }
+}

@@ -1,3 +1,5 @@
+import ./vocabulary
+
 fn roles(inscription: Str) -> Text {
   Tokens(inscription).all.map(token => Text("{token.term}:{token.role.name}")).join(" ")
 }
@@ -21,3 +23,22 @@ test "a token has its line, and the punctuation after it" {
 }
 
 test "no text makes it panic" (text: Text) { _ = Tokens(text) }
+
+// Every word that the page knows, with an ending for each that it knows by its stem.
+const known_words =
+  vocabulary.clue_words.replace("-", "y").replace("_", " ").words().list().map(it => Text(it))
+
+test "no known word swallows a name, a sign or a number after it" {
+  for word in known_words {
+    for between in [" ", "\n", ", ", " –\n", "-\n"] {
+      text: Text = "{word}{between}Anna Kot\nzm. 1920"
+      terms = Tokens(text).all.map(token => token.term)
+      expect (text, terms[1..].list()) == (text, ["anna", "kot", "zm", "1920"])
+    }
+  }
+}
+
+test "a word that's known by its stem may still be broken" {
+  expect roles(each("dożyw-\nszy", "DOŻYW-\nSZY", "do-\nżywszy")) == "dozywszy:hedge"
+  expect roles("prze-\nżywszy – Anna") == "przezywszy:lived anna:plain"
+}

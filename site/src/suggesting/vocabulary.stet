@@ -58,7 +58,7 @@ pub fn role_of(term: Str) -> Role {
 const units =
   Unit.all.flat_map(unit => Counting.all.map(it => Text(unit_words(unit, it)))).join(" ")
 
-const clue_words =
+pub const clue_words =
   "{hedges} {links} {life_words} {lived_words} {units} {number_stems} {other_numbers}"
 
 pub fn could_be_unit(term: Str) -> Bool { units.words().any(unit => could_spell(term, unit)) }
