@@ -16,6 +16,10 @@ pub fn age_from(tokens: Tokens, first: Int, given_names: Set<Int>) -> Stretch? {
 
   // The first of "Żyła żył lat 70" is a surname.
   if tokens.at(first).role == :lived and tokens.at(first + 1).role == :lived { return none }
+
+  // The last word of "dożył sędziwego wieku" doesn't begin an age on the next line.
+  is_last_word = is_life_word(tokens.at(first)) and tokens.begins_line(first + 1)
+  if is_last_word and tokens.at(first - 2).is_among("dozy-") { return none }
   var scan = Scan { first, last: first - 1 }, age: Stretch? = none
   for at in first..tokens.all.size {
     if scan.meets_date(tokens, at, given_names) or scan.meets_another(tokens, at) { break }
@@ -106,8 +110,11 @@ fn Scan.bridges(self, tokens: Tokens, at: Int) -> Bool {
   if next_at > at + 2 or next.line != tokens.at(at).line { return false }
   if not is_short_number(next) and next.role is not :spelled | :unit | :hedge { return false }
   if @numbers > 0 and @units > 0 { return tokens.at(at - 1).is_among(links) }
-  tokens.all[@first..at].any(it => it.role == :lived or it.term == "wieku")
-    or (at > @first and next.role == :spelled)
+  tokens.all[@first..at].any(announces_age) or (at > @first and next.role == :spelled)
+}
+
+fn announces_age(token: Token) -> Bool {
+  token.role == :lived or token.is_among("wieku dozy- ukoncze- niecal-")
 }
 
 // Whether a date begins here, as it does at the "dnia" of "żył lat 70 dnia 3 V 1912".

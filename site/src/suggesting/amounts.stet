@@ -17,6 +17,11 @@ pub fn is_life_word(token: Token) -> Bool {
     or (token.term == "z" and (token.text is not "z" | "Z" or token.punctuation().starts_with(".")))
 }
 
+// "Niecały rok" is an age with no number, and casts no doubt on a date beside it.
+pub fn is_nearly_a_unit(tokens: Tokens, at: Int) -> Bool {
+  tokens.at(at).is_among("niecal-") and tokens.at(at + 1).role == :unit
+}
+
 const number_endings = "{ordinal_suffixes} ciu miu tu ch"
 
 // The "tym" of "70-tym" or of "70tym".

@@ -2,7 +2,7 @@
 import ../reading/months { could_spell }
 import ../records/stone { Kind, Passage }
 import ./age_parts { age_from }
-import ./amounts { is_year }
+import ./amounts { is_nearly_a_unit, is_year }
 import ./date_parts { DatePart, date_part_from, gap_after, gap_before, is_opening }
 import ./tokens { Stretch, Token, Tokens }
 import ./vocabulary { could_begin, leading_hedges, links }
@@ -147,7 +147,9 @@ fn widened(found: Found, tokens: Tokens, limit: Int) -> CluePhrase {
   is_telling = (word.role == :hedge and not word.is_among(leading_hedges))
     or (word.role == :lived and found.kind == :age)
   is_last = tokens.at(at + 1).role != :plain or tokens.begins_line(at + 1)
-  if at < limit and is_telling and is_last { stretch.last = at }
+  if at < limit and is_telling and is_last and not is_nearly_a_unit(tokens, at) {
+    stretch.last = at
+  }
 
   passage = tokens.passage(stretch)
   start = gap_before(tokens, stretch.first) else passage.start

@@ -152,6 +152,18 @@ test "an age is taken whole, even if it can't be read" {
   expect found("{age}\n1901–1974") == "Age {age} | Born 1901 | Died 1974"
 }
 
+test "dożył and its like stay with an age that follows on their line" {
+  age = each(
+    "nie dożył nawet 20 lat",
+    "po ukończeniu pełnych 70 lat",
+    "żył niecałe dwa lata",
+    "dożył lat 70",
+  )
+  expect found("zm. 1912\n{age}\nJan") == "Died 1912 | Age {age}"
+  expect found("dożył sędziwego wieku\nlat 70") == "Age lat 70"
+  expect found("zm. 1912 niecały rok po ślubie") == "Died 1912"
+}
+
 test "a worn or a broken word doesn't come off a date or an age" {
   date = each("3 ?AJA", "3\nMAJA", "1850\nL?B\n1851", "1850 około lub 1851", "1890 ok. / 1891")
   expect found("zm. {date}") == "Died {date}"

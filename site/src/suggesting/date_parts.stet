@@ -1,6 +1,6 @@
 // Finds how far the words of a date run, whether or not they can be read.
 import ../reading/words { Word, is_among }
-import ./amounts { begins_amount, is_short_number, is_year }
+import ./amounts { begins_amount, is_nearly_a_unit, is_short_number, is_year }
 import ./tokens { Stretch, Token, Tokens, is_dash }
 import ./vocabulary { day_words, links }
 
@@ -21,6 +21,7 @@ pub fn is_opening(token: Token) -> Bool { token.role == :hedge or token.is_among
 
 // `given_names` has the places of the tokens that are known as given names.
 pub fn date_part_from(tokens: Tokens, first: Int, given_names: Set<Int>) -> DatePart? {
+  if is_nearly_a_unit(tokens, first) or is_nearly_a_unit(tokens, first - 1) { return none }
   start = tokens.skip(first, is_opening)
   var part = DatePart { stretch: Stretch { first, last: start - 1 } }
   for at in start..tokens.all.size {

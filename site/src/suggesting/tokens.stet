@@ -2,7 +2,7 @@
 import unicode
 import ../reading/words { Word, is_among, terms_in, words_of }
 import ../records/stone { Passage }
-import ./vocabulary { Role, could_be_clue_word, role_of }
+import ./vocabulary { Role, could_be_clue_word, has_known_stem, role_of }
 
 // A word, or a sign that means something, such as "†". "1912r" gives two, with the same passage.
 pub data Token {
@@ -86,8 +86,18 @@ fn joined(first: Token, second: Token) -> Token? {
     return none
   }
 
+  if has_known_stem(first.term) and not (is_broken and is_ending(first, second)) { return none }
+
   passage = Passage { start: first.passage.start, end: second.passage.end }
   if first.is_word() { Token { ..first, passage, term, role, signs: [] } } else { none }
+}
+
+// The "szy" of "dożyw-szy", but not a name that follows a dash.
+fn is_ending(first: Token, second: Token) -> Bool {
+  first.signs[0].start == first.passage.end
+    and is_dash(first.signs[0])
+    and second.role == :plain
+    and (not second.is_capitalized() or first.text == unicode.upper(first.text))
 }
 
 fn is_worn_name(token: Token) -> Bool {

@@ -55,6 +55,9 @@ pub fn role_of(term: Str) -> Role {
   if months_for(term).is_empty() { :plain } else { :month }
 }
 
+// Whether a word is known by how it begins, so that it would keep its role whatever was added to it.
+pub fn has_known_stem(term: Str) -> Bool { role_of("{term}_") != :plain }
+
 const units =
   Unit.all.flat_map(unit => Counting.all.map(it => Text(unit_words(unit, it)))).join(" ")
 
