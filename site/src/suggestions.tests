@@ -16,6 +16,10 @@ fn exports(tab: BrowserTab) -> List<Text> {
   choices.map(choice => download(tab, choice))
 }
 
+fn flagged(tab: BrowserTab) -> List<Text> {
+  tab.texts(css(".suggestions li:has(.warning) .carved"))
+}
+
 test "suggestions change nothing until they're accepted" {
   set_time_limit(120s)
   tab = open_unmarked_stone()
@@ -74,8 +78,7 @@ test "a family's grave, in capitals" {
 
 test "clues that can't be read are suggested whole, and flagged" {
   tab = suggest_for("Józef Nowak\nur. około 1850\nzm. 3/15 V 1890\nżył przeszło lat 40")
-  expect tab.texts(css(".suggestions li:has(.warning) .carved"))
-    == ["około 1850", "żył przeszło lat 40"]
+  expect flagged(tab) == ["około 1850", "żył przeszło lat 40"]
   expect suggested(tab).size == 5
   tab.click("Accept all")
   expect ranges(tab) == ["15 May 1890 or earlier", "15 May 1890"]
@@ -200,4 +203,24 @@ test "names and dates aren't lost after dożył or ukończeniu" {
     "31 Dec 1920 or earlier",
     "1 Jan 1920 – 31 Dec 1920",
   ]
+}
+
+test "an age with a word that isn't known is suggested whole, and flagged" {
+  set_time_limit(120s)
+  tab = open_tab("/")
+  for age in [
+    "żyła 2 latka i 3 miesiące",
+    "żyła lat ośmnaście i 3 miesiące",
+    "żyła 6 niedziel i 3 dni",
+    "żyła 2 lata 3 m-ce i 5 dni",
+  ] {
+    add_stone(tab, "Anna Kot\nzm. 3 V 1912\n{age}")
+    tab.click("Suggest marks")
+    expect suggested(tab)[3..] == ["Anna (Person 1): Age {age}"] and flagged(tab) == [age]
+    tab.click("Accept all")
+    expect ranges(tab)[0] == "3 May 1912 or earlier"
+  }
+
+  expect taken(tab, "Anna Kot\nzm. 3 V 1912\nżyła 2 lata i 3 miesiące").1[0]
+    == "4 Jan 1910 – 3 Feb 1910"
 }
