@@ -22,9 +22,17 @@ pub fn age_from(tokens: Tokens, first: Int, given_names: Set<Int>) -> Stretch? {
   if is_last_word and tokens.at(first - 2).is_among("dozy-") { return none }
   var scan = Scan { first, last: first - 1 }, age: Stretch? = none
   for at in first..tokens.all.size {
-    if scan.meets_date(tokens, at, given_names) or scan.meets_another(tokens, at) { break }
-    if not scan.add(tokens, at) and (given_names.has(at) or not scan.passes(tokens, at)) { break }
-    if scan.last == at and scan.numbers > 0 and scan.units > 0 { age = Stretch { first, last: at } }
+    if at <= scan.last { continue }
+    if scan.meets_date(tokens, at, given_names) { break }
+    if scan.meets_another(tokens, at, given_names) { break }
+    if not scan.add(tokens, at) {
+      if given_names.has(at) { break }
+      if not scan.add_unknown(tokens, at, given_names) and not scan.passes(tokens, at) { break }
+    }
+
+    if scan.last >= at and scan.numbers > 0 and scan.units > 0 {
+      age = Stretch { first, last: scan.last }
+    }
   }
 
   age
@@ -66,6 +74,81 @@ fn Scan.add(edit self, tokens: Tokens, at: Int) -> Bool {
 
   @last = at
   true
+}
+
+fn is_count(token: Token) -> Bool { is_short_number(token) or token.role == :spelled }
+
+fn follows_count(tokens: Tokens, at: Int) -> Bool {
+  is_count(tokens.at(at - 1)) or is_suffix(tokens, at - 1)
+}
+
+fn is_unknown(token: Token) -> Bool {
+  token.role == :plain and token.is_word() and not token.is_among(links) and not is_opening(token)
+}
+
+// Takes a word that isn't known, and all up to the next amount's unit, as in "2 latka i 3 dni". Or
+// else it may be the last unit, as in "2 lata i 3 niedziele". Returns false if it's neither.
+fn Scan.add_unknown(edit self, tokens: Tokens, at: Int, given_names: Set<Int>) -> Bool {
+  if not is_unknown(tokens.at(at)) { return false }
+  has_begun = @numbers + @units > 0 or tokens.all[@first..at].any(announces_age)
+  may_go_on = if has_begun {
+    not @is_whole() or not tokens.begins_line(at) or tokens.at(at - 1).is_among(links)
+  } else {
+    at == @first and tokens.at(at + 1).is_among("i and bez")
+  }
+
+  is_last_unit = 0 < @units < @numbers and follows_count(tokens, at) and not tokens.begins_line(at)
+  if may_go_on and @unit_beyond(tokens, at, given_names) is some(unit_at) {
+    @last = unit_at
+    @unit = unit_named(tokens.at(unit_at).term).map(((unit, _)) => unit)
+  } else if is_last_unit {
+    @last = at
+  } else {
+    return false
+  }
+
+  // Every amount so far is complete, unless this unit comes before its number.
+  is_waiting = not follows_count(tokens, @last) and is_count(tokens.at(@last + 1))
+  @units += 1
+  @numbers = if is_waiting { @units - 1 } else { @units }
+  true
+}
+
+// This is enough to reach the last unit of "2 latka i 3 mce i 2 niedziele i 5 dni".
+const longest_reach = 12
+
+// Where the next unit is, past at most two unknown words in a row, if the age goes on to it. That
+// takes a smaller unit, or a link after an unfinished amount, as in "2 latka lub 3 lata".
+fn Scan.unit_beyond(self, tokens: Tokens, from: Int, given_names: Set<Int>) -> Int? {
+  var unknown = 0, is_joined = false
+  for at in from..min(from + longest_reach, tokens.all.size) {
+    token = tokens.at(at)
+    unknown = if is_unknown(token) { unknown + 1 } else { 0 }
+    if unknown > 2 or given_names.has(at) { return none }
+    is_worn_unit = token.role == :worn and follows_count(tokens, at) and could_be_unit(token.term)
+    if token.role == :unit or is_worn_unit {
+      is_smaller = unit_named(token.term) is not some((unit, _)) or Int(unit) > Int(@unit else :year)
+      return if (is_smaller or is_joined) and is_of_amount(tokens, at, given_names) { at } else { none }
+    }
+
+    if token.is_among(links) {
+      is_joined = @numbers != @units
+    } else if unknown == 0 and not is_count(token) and token.role is not :hedge | :worn {
+      return none
+    }
+  }
+
+  none
+}
+
+// Whether a unit counts something, which the "D." of "D.O.M." and the "dnia" of a date don't.
+fn is_of_amount(tokens: Tokens, unit_at: Int, given_names: Set<Int>) -> Bool {
+  is_counted = follows_count(tokens, unit_at)
+    or is_count(tokens.at(unit_at + 1))
+    or tokens.at(unit_at - 1).is_among(links)
+  is_counted and not [unit_at - 1, unit_at].any(
+    at => date_part_from(tokens, at, given_names) is some(date) and date.is_sure(tokens)
+  )
 }
 
 // The "przeszło" that ends a line in "żył lat 70 przeszło" isn't for a date on the next.
@@ -136,7 +219,7 @@ fn Scan.meets_date(self, tokens: Tokens, at: Int, given_names: Set<Int>) -> Bool
 }
 
 // Whether another age begins here, or a stray number. One with a smaller unit is more of this one.
-fn Scan.meets_another(self, tokens: Tokens, at: Int) -> Bool {
+fn Scan.meets_another(self, tokens: Tokens, at: Int, given_names: Set<Int>) -> Bool {
   (last, token) = (tokens.at(@last), tokens.at(at))
   if not @is_whole() or token.role is not :number | :spelled | :unit { return false }
   between = tokens.all[@last + 1..at]
@@ -149,7 +232,7 @@ fn Scan.meets_another(self, tokens: Tokens, at: Int) -> Bool {
     if is_tied or token.line == last.line { return false }
   }
 
-  next_at = unit_after(tokens, at) else return true
+  next_at = unit_after(tokens, at) else @unit_beyond(tokens, at, given_names) else return true
   (next_unit, _) = unit_named(tokens.at(next_at).term) else return false
   @unit is some(unit) and Int(next_unit) <= Int(unit)
 }

@@ -93,11 +93,12 @@ fn is_inside(tokens: Tokens, at: Int, part: DatePart, given_names: Set<Int>) -> 
     return token.passage.start == (before.signs.last()?.end else before.passage.end)
   }
 
-  // As in "3 Okt. 1912", "3 maja roku Pańskiego 1912" and "3 wzgl. 15 V 1890".
+  // As in "3 Okt. 1912", "3 maja roku Pańskiego 1912" and "3 wzgl. 15 V 1890". But words that keep
+  // coming between numbers are units, as in "2 latka 3 mce 5 dni".
   after = tokens.at(at + 1)
-  is_near_more = is_year(after)
-    or is_year(tokens.at(at + 2))
-    or (is_short_number(before) and is_short_number(after) and before.line == token.line)
+  is_between = is_short_number(before) and is_short_number(after) and before.line == token.line
+  is_another = part.numbers > 1 and tokens.at(at - 2).role == :plain
+  is_near_more = is_year(after) or is_year(tokens.at(at + 2)) or (is_between and not is_another)
   token.role == :plain and part.numbers > 0 and is_near_more and not given_names.has(at)
 }
 
