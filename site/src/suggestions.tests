@@ -224,3 +224,18 @@ test "an age with a word that isn't known is suggested whole, and flagged" {
   expect taken(tab, "Anna Kot\nzm. 3 V 1912\nżyła 2 lata i 3 miesiące").1[0]
     == "4 Jan 1910 – 3 Feb 1910"
 }
+
+test "a span of years is one flagged date, and gives no age" {
+  set_time_limit(120s)
+  tab = open_tab("/")
+  for (years, closing) in [("1939–45", "r."), ("1914–18", "roku"), ("1911 lub 12", "r.")] {
+    add_stone(tab, "Jan Kot\nzm. {years} {closing}")
+    tab.click("Suggest marks")
+    expect suggested(tab)[2..] == ["Jan (Person 1): Died {years}"] and flagged(tab) == [years]
+    tab.click("Accept all")
+    expect ranges(tab) == ["Unknown", "Unknown"]
+  }
+
+  expect taken(tab, "Jan Kot\nzm. 1939 w 45 r. życia").1
+    == ["2 Jan 1894 – 31 Dec 1895", "1 Jan 1939 – 31 Dec 1939"]
+}
