@@ -348,3 +348,60 @@ test "words that aren't known don't join an age to a date, a name or another age
   expect found("w 5 pułku\nlat 70") == "Age lat 70"
   expect found("zm. 1912 w Krakowie\n3 miesiące") == "Died 1912 | Age 3 miesiące"
 }
+
+const ties = listed("""
+  – | - | — | / | lub | albo | do | lub w | lub roku | l?b | – ok. | r. – | roku lub
+  """)
+
+test "a year that's cut short and tied to another is part of that date, whatever follows" {
+  (second, between) = (each("45", "4?", "945"), each("\n", ", "))
+  for tie in ties {
+    for years in [
+      Text("1939 {tie} {second}"),
+      "1939\n{tie} {second}",
+      "1939 {tie}\n{second}",
+      "1939–{second}",
+    ] {
+      for closing in ["", " r.", " roku", " rok", " R."] {
+        for age in ["", "żył lat 70", "70 lat", "lat 70", "ż. l. 70", "3 miesiące", "w 70 r."] {
+          inscription = "Jan Kot\nzm. {years}{closing}{between}{age}"
+          wanted: Text = if age.is_empty() { "Died {years}" } else { "Died {years} | Age {age}" }
+          expect (inscription, found(inscription)) == (inscription, wanted)
+        }
+      }
+    }
+  }
+}
+
+test "two years stay one date, however the second is closed" {
+  expect found("zm. 1939–45r.") == "Died 1939–45r"
+  expect found("zm. 1939–45 r?ku") == "Died 1939–45 r?ku"
+  expect found("ur. 1911–2 r.") == "Born 1911–2"
+  expect found("zm. 1911 (12 r.)") == "Died 1911 (12 r.)"
+  expect found("1901–74 r.") == ""
+}
+
+test "an age that says it's one is still an age after a year and a dash" {
+  age = each(
+    "45 lat",
+    "lat 45",
+    "45 r. życia",
+    "45 r. ż.",
+    "w 45 r.",
+    "w 45 roku życia",
+    "45-tym roku życia",
+    "ok. 45 lat",
+    "40 lub 45 lat",
+    "12 lat 3 mies.",
+    "12 lat 3 niedziele",
+    "1 rok",
+    "1 r. 3 mies.",
+    "2,5 roku",
+    "12 i pół roku",
+    "10 m.",
+    "45 l?t",
+    "10 niedziel i 3 dni",
+    "2 latka i 3 miesiące",
+  )
+  expect found("zm. 1912{each(" – ", "–", " r. – ")}{age}\nAmen") == "Died 1912 | Age {age}"
+}
