@@ -1,8 +1,8 @@
 // Tells a number that counts an age, as in "70 lat", from one that's part of a date.
 import ../reading/age_phrase { ordinal_suffixes }
-import ../reading/months { months_for }
+import ../reading/months { could_spell, months_for }
 import ./tokens { Token, Tokens }
-import ./vocabulary { could_be_unit, day_words, life_words, links }
+import ./vocabulary { could_be_unit, could_begin, day_words, life_words, links }
 
 // A doubtful year such as "1912?" counts too.
 pub fn is_year(token: Token) -> Bool {
@@ -64,6 +64,7 @@ const calendar_units = "r roku d dnia dniu m miesiaca"
 
 pub fn begins_amount(tokens: Tokens, at: Int) -> Bool {
   unit_at = unit_after(tokens, at) else return false
+  if is_short_year(tokens, at) { return false }
   (before, unit, after) = (tokens.at(at - 1), tokens.at(unit_at), tokens.at(unit_at + 1))
   if unit.is_among(day_words) and after.role == :month and after.term != "i" { return false }
   if before.role == :lived or before.is_among("w we wieku") or is_life_word(after) { return true }
@@ -87,4 +88,58 @@ fn has_own_numbers(tokens: Tokens, unit_at: Int) -> Bool {
   var at = unit_at
   while tokens.at(at).role == :unit and is_short_number(tokens.at(at + 1)) { at += 2 }
   tokens.at(unit_at - 1).role == :number and tokens.at(at).role != :unit
+}
+
+pub fn could_be_link(token: Token) -> Bool {
+  token.is_among(links) or (token.role == :worn and could_begin(token.term, links))
+}
+
+pub fn is_before_tie(token: Token) -> Bool {
+  token.is_before_dash() or token.signs.any(sign => sign.text is "/" | "(" | "[")
+}
+
+const year_words = "r rok roku"
+
+// The "45" of "1939–45 r." and the "12" of "1911 lub 12", but not one that says it's an age.
+pub fn is_short_year(tokens: Tokens, at: Int) -> Bool {
+  (token, after) = (tokens.at(at), tokens.at(at + 1))
+  if not is_short_number(token) or not is_tied_to_year(tokens, at) { return false }
+
+  // One digit is more likely to begin an age, as in "1 rok", "2,5 roku" and "2 latka".
+  if token.term == "1" or (token.term.size == 1 and not after.is_among(year_words)) { return false }
+  unit_at = unit_after(tokens, at) else return not could_be_unread_unit(tokens, at + 1)
+  if year_words.words().any(word => could_spell(tokens.at(unit_at).term, word)) {
+    return tokens.at(unit_at - 1).role != :spelled and not says_of_life(tokens, unit_at + 1)
+  }
+
+  // Another unit makes it an age, unless that has a number of its own, as in "1939–45, 70 lat".
+  if after.role == :number and not token.is_before_dash() { return true }
+  tokens.at(unit_at).role == :unit
+    and has_own_numbers(tokens, unit_at)
+    and not tokens.begins_line(unit_at + 1)
+    and (tokens.begins_line(unit_at) or tokens.begins_line(unit_at + 2))
+}
+
+// As in "45 l?t" and "10 niedziel i 3 dni".
+fn could_be_unread_unit(tokens: Tokens, at: Int) -> Bool {
+  token = tokens.at(at)
+  if token.role == :worn { return could_be_unit(token.term) }
+  token.role == :plain and tokens.at(at + 1).term == "i" and unit_after(tokens, at + 2) is not none
+}
+
+// A "w" needs a link before it, since "1912 – w 45 r." is an age and "1911 lub w 12 r." isn't.
+fn is_tied_to_year(tokens: Tokens, at: Int) -> Bool {
+  year_at = tokens.all[..at].find_last_where(
+    it => it.role is not :hedge | :worn and not it.is_among("{links} {year_words} w we")
+  ) else return false
+  from_year = tokens.all[year_at..at]
+  is_year(from_year[0])
+    and (from_year.any(could_be_link)
+      or (from_year.any(is_before_tie) and not from_year.any(it => it.is_among("w we"))))
+}
+
+// The "ż." of "45 r. ż.", but not that of "ż. l. 70", which begins another age.
+fn says_of_life(tokens: Tokens, at: Int) -> Bool {
+  token = tokens.at(at)
+  is_life_word(token) and not (token.is_among("z wieku") and unit_after(tokens, at + 1) is not none)
 }

@@ -2,10 +2,10 @@
 import ../reading/months { could_spell }
 import ../records/stone { Kind, Passage }
 import ./age_parts { age_from }
-import ./amounts { is_nearly_a_unit, is_year }
+import ./amounts { could_be_link, is_before_tie, is_nearly_a_unit, is_year }
 import ./date_parts { DatePart, date_part_from, gap_after, gap_before, is_opening }
-import ./tokens { Stretch, Token, Tokens }
-import ./vocabulary { could_begin, leading_hedges, links }
+import ./tokens { Stretch, Tokens }
+import ./vocabulary { leading_hedges, links }
 
 // A date has no kind until a sign or a dash gives it one.
 pub data CluePhrase { stretch: Stretch, passage: Passage, kind: Kind? }
@@ -116,14 +116,6 @@ fn goes_on(date: DatePart, part: DatePart, following: read DatePart?, tokens: To
   is_day = not part.has_year and (part.has_month or part.names_a_day(tokens))
   (date.numbers == 1 and not date.has_month and is_day)
     or (first.line == last.line and not is_opening(first))
-}
-
-fn could_be_link(token: Token) -> Bool {
-  token.is_among(links) or (token.role == :worn and could_begin(token.term, links))
-}
-
-fn is_before_tie(token: Token) -> Bool {
-  token.is_before_dash() or token.signs.any(sign => sign.text is "/" | "(" | "[")
 }
 
 // Takes in whatever beside a phrase changes how it's read. `limit` is where the next one begins.

@@ -1,6 +1,6 @@
 // Finds how far the words of a date run, whether or not they can be read.
 import ../reading/words { Word, is_among }
-import ./amounts { begins_amount, is_nearly_a_unit, is_short_number, is_year }
+import ./amounts { begins_amount, is_nearly_a_unit, is_short_number, is_short_year, is_year }
 import ./tokens { Stretch, Token, Tokens, is_dash }
 import ./vocabulary { day_words, links }
 
@@ -162,6 +162,7 @@ fn is_closing(tokens: Tokens, at: Int) -> Bool {
 // Whether this can only be a date, and not a part of an age or a stray number.
 pub fn DatePart.is_sure(self, tokens: Tokens) -> Bool {
   if @numbers >= 3 or (@has_month and @numbers > 0) { return true }
+  if is_short_year(tokens, tokens.skip(@stretch.first, is_opening)) { return true }
   (before, last) = (tokens.at(@stretch.first - 1), tokens.at(@stretch.last))
   @has_year
     and (last.has_digit() or last.is_before_dash() or before.is_sign() or before.is_before_dash())
