@@ -1,4 +1,4 @@
-// The cases of the ticket that asked for double dates. Its last is in suggestions.tests.
+// The cases of the tickets on double dates and the old style. Some are in suggestions.tests.
 import test_tabs { BrowserTab, css, open_tab }
 import ./steps { add_stone, download, import_file, open_empty_cemetery, ranges, suggest_for }
 
@@ -89,4 +89,31 @@ test "Help has a line on double dates" {
   tab.click("Help")
   expect tab.texts(css(".readings dt"))[1] == "3/15 maja 1890"
   expect tab.texts(css(".readings dd"))[1].contains("new style")
+}
+
+test "a single date in the old style is flagged, until it's given a reading" {
+  set_time_limit(120s)
+  tab = open_tab("/")
+  for words in ["3 maja 1890 st. st.", "3 V 1890 st.st.", "3 maja st. st. 1890 r."] {
+    add_marked(tab, words, "Died")
+    expect ranges(tab)[1] == "Unknown" and tab.count(css(".findings .warning")) == 1
+    tab.click("Change how {words} is read")
+    tab.type("Read as", "15 V 1890")
+    tab.click("Save")
+    expect ranges(tab)[1] == "15 May 1890"
+  }
+
+  add_marked(tab, "3/15 V 1890", "Died")
+  expect ranges(tab)[1] == "15 May 1890" and tab.count(css(".findings .warning")) == 0
+}
+
+test "a date in the old style is flagged on a stone that was saved before, and in its export" {
+  set_time_limit(120s)
+  tab = open_empty_cemetery()
+  saved = backed_up(1, "", false).replace("3/15 V 1890", "3 V 1890 st. st.").replace(":15", ":20")
+  import_file(tab, "old.json", "\{\"stones\":[{saved}]}")
+  tab.reload()
+  expect ranges(tab)[1] == "Unknown"
+  table = download(tab, "Index as a table (CSV)")
+  expect table.contains("can't be read") and not table.contains("1890-05-03")
 }

@@ -239,3 +239,16 @@ test "a span of years is one flagged date, and gives no age" {
   expect taken(tab, "Jan Kot\nzm. 1939 w 45 r. życia").1
     == ["2 Jan 1894 – 31 Dec 1895", "1 Jan 1939 – 31 Dec 1939"]
 }
+
+test "a date is suggested with its words about the old style, and flagged" {
+  set_time_limit(120s)
+  tab = open_tab("/")
+  for date in ["3 maja 1890 r. starego stylu", "3 maja 1890 st. st."] {
+    add_stone(tab, "Jan Kot\nzm. {date}")
+    tab.click("Suggest marks")
+    expect suggested(tab)[2..] == ["Jan (Person 1): Died {date}"] and flagged(tab) == [date]
+  }
+
+  expect taken(tab, "Jan Kot\nzm. 3 maja 1920\nst. sierżant").1[1] == "3 May 1920"
+  expect marked_words(tab)[2] == "3 maja 1920" and tab.count(css(".findings .warning")) == 0
+}
