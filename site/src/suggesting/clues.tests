@@ -405,3 +405,37 @@ test "an age that says it's one is still an age after a year and a dash" {
   )
   expect found("zm. 1912{each(" – ", "–", " r. – ")}{age}\nAmen") == "Died 1912 | Age {age}"
 }
+
+const single_dates = listed("""
+  3 maja 1890 | 3.V.1890 | 3.5.1890 | 3/5 1890 | 3/V/90 | dnia 3 maja 1890 | 3 maja | maj 1890 | 1890 | 1890-05-03 | 1? V 18?0
+  """)
+
+test "a single date is suggested with the words about its style, and they leave it unread" {
+  style = each(
+    "st. st.",
+    "st.st.",
+    "ST. ST.",
+    "starego stylu",
+    "Starego\nStylu",
+    "st. stylu",
+    "(st. st.)",
+    "st. s?.",
+  )
+  for date in single_dates {
+    for between in [" ", "\n", ", ", " r. ", " r.\n", " roku "] {
+      whole: Text = "{date}{between}{style}"
+      expect (whole, read_clue(:death, whole)) == (whole, none)
+      expect found("zm. {whole}\nżył lat 70") == "Died {whole} | Age żył lat 70"
+      if date.contains("18") {
+        expect found("{whole} – {whole}") == "Born {whole} | Died {whole}"
+      }
+    }
+  }
+}
+
+test "a rank isn't a style, and a double date needs none" {
+  expect found("zm. 3 maja 1920{each(" ", "\n")}st. {each("sierżant", "strzelec")}")
+    == "Died 3 maja 1920"
+  expect found("zm. 3/15 V 1890 {each("st. st.", "starego stylu")}") == "Died 3/15 V 1890"
+  expect found("zm. 25 V 1905 st. st./7 VI 1905") == "Died 25 V 1905 st. st./7 VI 1905"
+}
