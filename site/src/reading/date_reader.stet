@@ -32,9 +32,13 @@ pub fn read_date(text: Str) -> DateReading? {
 }
 
 fn read_single_date(text: Str) -> DateReading? {
+  if says_old_style(date_terms(text)) { return none }
   parts = try parts_in(text)
   DateReading { days: try parts.possible_days(), meaning: parts.meaning() }
 }
+
+// One "st" ends an English "1st", but two are "starego stylu", and then the day isn't Gregorian.
+fn says_old_style(terms: [Text]) -> Bool { " {terms.join(" ")} ".contains(" st st ") }
 
 fn parts_in(text: Str) -> Parts? {
   terms = date_terms(text)

@@ -3,7 +3,9 @@ import ../reading/months { could_spell }
 import ../records/stone { Kind, Passage }
 import ./age_parts { age_from }
 import ./amounts { could_be_link, is_before_tie, is_nearly_a_unit, is_year }
-import ./date_parts { DatePart, date_part_from, gap_after, gap_before, is_opening }
+import ./date_parts {
+  DatePart, begins_old_style, date_part_from, gap_after, gap_before, is_opening,
+}
 import ./tokens { Stretch, Tokens }
 import ./vocabulary { leading_hedges, links }
 
@@ -33,7 +35,7 @@ pub fn clues_in(tokens: Tokens, given_names: Set<Int>) -> List<CluePhrase> {
   })
 }
 
-// `next` is the token after the phrase, and after any closing "r.".
+// `next` is the token after the phrase, and after any closing "r." or words about the old style.
 data Found { stretch: Stretch, next: Int, kind: Kind? = none }
 
 // Puts together the parts of one date, such as "1850 lub 1851", and pairs up births and deaths.
@@ -133,6 +135,9 @@ fn widened(found: Found, tokens: Tokens, limit: Int) -> CluePhrase {
     and not tokens.begins_line(stretch.first)
   if is_after_event and is_year(tokens.at(stretch.first)) { stretch.first -= 2 }
 
+  has_style = found.kind != :age and begins_old_style(tokens, found.next - 2)
+  if has_style { stretch.last = found.next - 1 }
+
   // As in "1912 lub później" and "70 rok ukończywszy", but not "1912 blisko Lwowa".
   at = tokens.skip(found.next, it => it.is_among(links))
   word = tokens.at(at)
@@ -147,7 +152,8 @@ fn widened(found: Found, tokens: Tokens, limit: Int) -> CluePhrase {
   start = gap_before(tokens, stretch.first) else passage.start
 
   // The dash after a birth only leads to the death.
-  end = if found.kind == :birth { passage.end } else { end_of(stretch, tokens) else passage.end }
+  is_before_death = found.kind == :birth and not has_style
+  end = if is_before_death { passage.end } else { end_of(stretch, tokens) else passage.end }
   closed = closing_bracket(stretch, found.next, tokens) else end
   CluePhrase { stretch, passage: Passage { start, end: closed }, kind: found.kind }
 }
@@ -167,7 +173,9 @@ fn end_of(stretch: Stretch, tokens: Tokens) -> Size? {
   (last, after) = (tokens.at(stretch.last), tokens.at(stretch.last + 1))
   if last.signs.first() is some(sign) {
     if sign.text == "]" { return sign.end }
-    if sign.text == "." and last.is_among("r z l m d mies tyg") { return sign.end }
+    is_shortened =
+      last.is_among("r z l m d mies tyg") or (last.role != :number and could_spell(last.term, "st"))
+    if sign.text == "." and is_shortened { return sign.end }
   }
 
   if last.role != :number or is_year(last) { return none }

@@ -1,10 +1,12 @@
 // Finds how far the words of a date run, whether or not they can be read.
+import ../reading/months { could_spell }
 import ../reading/words { Word, is_among }
 import ./amounts { begins_amount, is_nearly_a_unit, is_short_number, is_short_year, is_year }
 import ./tokens { Stretch, Token, Tokens, is_dash }
 import ./vocabulary { day_words, links }
 
-// A date's words, as far as its year. `next` is the token after it, and after any closing "r.".
+// A date's words, as far as its year. `next` is the token after it, and after any closing "r." or
+// words about the old style.
 pub data DatePart {
   stretch: Stretch,
   next: Int = 0,
@@ -49,7 +51,16 @@ pub fn date_part_from(tokens: Tokens, first: Int, given_names: Set<Int>) -> Date
 
   if part.stretch.last < start { return none }
   part.next = part.stretch.last + (if is_closing(tokens, part.stretch.last + 1) { 2 } else { 1 })
+  if begins_old_style(tokens, part.next) and not part.is_double(tokens) { part.next += 2 }
   part
+}
+
+// "St. st." or "starego stylu", but not the "st." of "st. sierżant".
+pub fn begins_old_style(tokens: Tokens, at: Int) -> Bool {
+  [(at, "st star starego"), (at + 1, "st styl stylu")].all(((place, spellings)) => {
+    token = tokens.at(place)
+    token.role != :number and spellings.words().any(word => could_spell(token.term, word))
+  })
 }
 
 // Jan, Maja, Lis and the II of "Jan Paweł II" could all pass for months.
@@ -113,7 +124,7 @@ fn ends_date(tokens: Tokens, year_at: Int) -> Bool {
 // that's years away is more likely to be someone else's.
 fn is_carved_again(tokens: Tokens, year_at: Int) -> Bool {
   end = if is_closing(tokens, year_at + 1) { year_at + 1 } else { year_at }
-  if not is_before_half(tokens.at(end)) { return false }
+  if not is_before_half(tokens.at(end)) or begins_old_style(tokens, end + 1) { return false }
   day_at = tokens.skip(end + 1, is_opening)
   other_at = tokens.skip(day_at, it => {
     is_short_number(it) or it.role is :month | :worn or is_opening(it) or it.is_among(inner_words)
@@ -170,13 +181,18 @@ pub fn DatePart.is_sure(self, tokens: Tokens) -> Bool {
 
 // Whether it has a day, a month and a year, and no other number unless it's a double date.
 pub fn DatePart.is_full(self, tokens: Tokens) -> Bool {
+  @is_double(tokens) or (@has_year and @numbers + (if @has_month { 1 } else { 0 }) == 3)
+}
+
+// Whether it has two days set apart as a double date's are, with a month and a year.
+fn DatePart.is_double(self, tokens: Tokens) -> Bool {
   words = tokens.all[@stretch.first..@stretch.last + 1]
-  is_double = @has_month
+  @has_year
+    and @has_month
     and words.count(is_short_number) == 2
     and words.find_where(is_short_number) is some(first_day)
     and words.find_last_where(is_short_number) is some(second_day)
     and words[first_day..second_day].any(is_before_half)
-  @has_year and (is_double or @numbers + (if @has_month { 1 } else { 0 }) == 3)
 }
 
 // Whether it begins as "dnia 3" does, which could otherwise be an age of three days.
