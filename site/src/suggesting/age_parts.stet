@@ -90,11 +90,11 @@ fn is_unknown(token: Token) -> Bool {
 // else it may be the last unit, as in "2 lata i 3 niedziele". Returns false if it's neither.
 fn Scan.add_unknown(edit self, tokens: Tokens, at: Int, given_names: Set<Int>) -> Bool {
   if not is_unknown(tokens.at(at)) { return false }
-  has_begun = @numbers + @units > 0 or tokens.all[@first..at].any(announces_age)
+  has_begun = @numbers > 0 or @unit == :year or tokens.all[@first..at].any(announces_age)
   may_go_on = if has_begun {
     not @is_whole() or not tokens.begins_line(at) or tokens.at(at - 1).is_among(links)
   } else {
-    at == @first and tokens.at(at + 1).is_among("i and bez")
+    at == @first and tokens.at(at + 1).is_among("i and bez") and not is_unknown(tokens.at(at + 2))
   }
 
   is_last_unit = 0 < @units < @numbers and follows_count(tokens, at) and not tokens.begins_line(at)

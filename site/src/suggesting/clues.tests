@@ -345,6 +345,7 @@ test "words that aren't known don't join an age to a date, a name or another age
     == "Age żyła lat 30 | Age 3 miesiące"
   expect found("40 lat kapłaństwa i 70 lat życia") == "Age 40 lat | Age 70 lat życia"
   expect found("żył 3 dni siostra 5 dni") == "Age żył 3 dni | Age 5 dni"
+  expect found("{each("synek i brat", "Jan Kot i Staś", "D.O.M.\nStaś Kot")}\n3 dni") == "Age 3 dni"
   expect found("w 5 pułku\nlat 70") == "Age lat 70"
   expect found("zm. 1912 w Krakowie\n3 miesiące") == "Died 1912 | Age 3 miesiące"
 }
