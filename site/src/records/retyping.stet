@@ -62,6 +62,8 @@ pub fn retyped(stone: Stone, inscription: Str) -> Correction {
       continue
     }
 
+    prove texts_under(mark.passage, before) == wording_of(mark, stone.inscription)
+    prove texts_under(passage, after) == wording_of(Mark { ..mark, passage }, inscription)
     if texts_under(mark.passage, before) == texts_under(passage, after) {
       marks.push(Mark { ..mark, passage })
     } else {
