@@ -127,8 +127,10 @@ fn Scan.unit_beyond(self, tokens: Tokens, from: Int, given_names: Set<Int>) -> I
     if unknown > 2 or given_names.has(at) { return none }
     is_worn_unit = token.role == :worn and follows_count(tokens, at) and could_be_unit(token.term)
     if token.role == :unit or is_worn_unit {
-      is_smaller = unit_named(token.term) is not some((unit, _)) or Int(unit) > Int(@unit else :year)
-      return if (is_smaller or is_joined) and is_of_amount(tokens, at, given_names) { at } else { none }
+      is_smaller =
+        unit_named(token.term) is not some((unit, _)) or Int(unit) > Int(@unit else :year)
+      if (is_smaller or is_joined) and is_of_amount(tokens, at, given_names) { return at }
+      return none
     }
 
     if token.is_among(links) {
@@ -146,9 +148,10 @@ fn is_of_amount(tokens: Tokens, unit_at: Int, given_names: Set<Int>) -> Bool {
   is_counted = follows_count(tokens, unit_at)
     or is_count(tokens.at(unit_at + 1))
     or tokens.at(unit_at - 1).is_among(links)
-  is_counted and not [unit_at - 1, unit_at].any(
-    at => date_part_from(tokens, at, given_names) is some(date) and date.is_sure(tokens)
-  )
+  is_counted
+    and not [unit_at - 1, unit_at].any(
+      at => date_part_from(tokens, at, given_names) is some(date) and date.is_sure(tokens)
+    )
 }
 
 // The "przeszło" that ends a line in "żył lat 70 przeszło" isn't for a date on the next.

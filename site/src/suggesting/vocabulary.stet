@@ -55,7 +55,7 @@ pub fn role_of(term: Str) -> Role {
   if months_for(term).is_empty() { :plain } else { :month }
 }
 
-// Whether a word is known by how it begins, so that it would keep its role whatever was added to it.
+// Whether a word is known by how it begins, so that it would keep its role with any ending.
 pub fn has_known_stem(term: Str) -> Bool { role_of("{term}_") != :plain }
 
 const units =
