@@ -1,14 +1,5 @@
-import ./ages { Age, Period }
-import ./calendar { day_of }
-import ./day_set { DaySet, Span }
-
-fn year(number: Int) -> DaySet {
-  DaySet.of([Span { first: day_of(number, 1, 1), last: day_of(number, 12, 31) }])
-}
-
-fn lived(years: u16) -> Clue {
-  :aged([Age.counted(Period {}, years, years, :year, :completed)])
-}
+import ./day_set { DaySet }
+import ./lifespan { lived, year }
 
 // Each group as the positions of its clues, such as "0 2".
 fn groups(clues: [Clue]) -> List<Text> {

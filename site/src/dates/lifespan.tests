@@ -1,27 +1,28 @@
 import ./ages { Counting, Unit }
 import ./calendar { Custom, Day, day_of }
 
-fn year(number: Int) -> Span {
-  Span { first: day_of(number, 1, 1), last: day_of(number, 12, 31) }
+pub fn year(number: Int) -> DaySet {
+  DaySet.of([Span { first: day_of(number, 1, 1), last: day_of(number, 12, 31) }])
 }
 
-fn lived(years: u16) -> Clue {
+pub fn lived(years: u16) -> Clue {
   :aged([Age.counted(Period {}, years, years, :year, :completed)])
 }
 
 test "an age picks out the one decade that a worn year can be in" {
-  worn = DaySet.of(List.filled_by(10, decade => year(1802 + 10 * decade)))
-  found = narrow([:born(worn), :died(DaySet.of([year(1912)])), lived(70)])
-  expect found.births.spans == [year(1842)] and found.deaths.spans == [year(1912)]
+  worn =
+    DaySet.of(List.filled_by(10, decade => year(1802 + 10 * decade)).flat_map(days => days.spans))
+  found = narrow([:born(worn), :died(year(1912)), lived(70)])
+  expect found.births == year(1842) and found.deaths == year(1912)
 }
 
 test "with only a death, the birth is any day up to it" {
-  found = narrow([:died(DaySet.of([year(1912)]))])
+  found = narrow([:died(year(1912))])
   expect found.births.spans == [Span { first: all_time.first, last: day_of(1912, 12, 31) }]
 }
 
 test "nobody dies before they're born, or at two ages" {
-  expect narrow([:born(DaySet.of([year(1913)])), :died(DaySet.of([year(1912)]))]).births.is_empty()
+  expect narrow([:born(year(1913)), :died(year(1912))]).births.is_empty()
   expect narrow([lived(70), lived(71)]).deaths.is_empty()
 }
 

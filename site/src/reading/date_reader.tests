@@ -1,4 +1,5 @@
 import unicode
+import ./worn { with_worn_digits }
 
 fn written(day: Day) -> Text {
   date = calendar.date_of(day)
@@ -531,16 +532,6 @@ test "of all pairs of days in a month, only those 12 days apart in 1890 or 13 in
       expect (text, read_date(text) is not none) == (text, second == first + gap)
     }
   }
-}
-
-fn with_worn_digits(text: Str, is_worn: [Bool]) -> Text {
-  var carved = "", at = 0
-  for sign in text.chars {
-    carved.push_char(if sign.is_digit() and is_worn[at] { '?' } else { sign })
-    if sign.is_digit() { at += 1 }
-  }
-
-  carved
 }
 
 type DayInTwoStyles = Int where calendar.day_of(1583, 1, 1) <= it <= calendar.day_of(2099, 12, 31)

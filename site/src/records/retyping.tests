@@ -59,23 +59,27 @@ test "deleting one person's date doesn't unmark the next person's" {
 }
 
 // These begin alike, end alike, and have each other's words in them.
-const phrases = [
+const phrases: List<Text> = [
   "3 V 1850", "3 V 1912", "3 VI 1912", "3.V.1912", "3.I.1850", "żył lat 70", "żył lat 7",
   "żył 2 lata", "z Żaków", "z Nowaków", "Jan Józef", "Jan Maria",
 ]
 
-// A stone with these phrases, each marked for its own person and given a reading.
-fn stone_of(numbers: [Size], between: Str, marked: [Size]) -> Stone {
-  var stone = Stone { person_count: phrases.size }
-  for person in numbers {
+// A stone on which each phrase is marked for a person of its own. An empty one is left out, so the
+// others keep their people.
+fn stone_with(phrases_on_it: [Text], between: Str, opening: Str = "Jan zm. ") -> Stone {
+  var stone = Stone { inscription: opening, person_count: phrases_on_it.size }
+  for person, phrase in phrases_on_it {
+    if phrase.is_empty() { continue }
     start = stone.inscription.size
-    passage = Passage { start, end: start + phrases[person].size }
-    stone.inscription += "{phrases[person]}{between}"
-    if marked.has(person) {
-      stone.marks.push(Mark { person, kind: :death, passage, read_as: "reading {person}" })
-    }
+    stone.inscription += "{phrase}{between}"
+    stone.add_mark(person, :age, Passage { start, end: start + phrase.size })
   }
 
+  stone
+}
+
+fn with_readings(take stone: Stone) -> Stone {
+  for edit mark in stone.marks { mark.read_as = "reading {mark.person}" }
   stone
 }
 
@@ -83,14 +87,15 @@ test "whichever phrases are typed in or deleted, the rest keep their marks and r
   seed: u64,
   is_kept: [Bool; 5],
 ) {
-  var order = List.filled_by(phrases.size, i => Size(i)), shuffler = random.new(seed)
+  var order = copy phrases, shuffler = random.new(seed)
   shuffler.shuffle(edit order)
-  all = order[..5]
-  kept = List.filled_by(5, i => i).filter(i => is_kept[i]).map(i => all[i])
+  kept = List.filled_by(5, at => if is_kept[at] { order[at] } else { Text("") })
   for between in ["\n", " ", " r.\nzm. "] {
-    (short, long) = (stone_of(kept, between, kept), stone_of(all, between, all))
+    short = with_readings(stone_with(kept, between, opening: ""))
+    long = with_readings(stone_with(order[..5], between, opening: ""))
     expect retyped(long, short.inscription).stone == short
-    expect retyped(short, long.inscription).stone == stone_of(all, between, kept)
+    expect retyped(short, long.inscription).stone
+      == Stone { ..long, marks: long.marks.filter(mark => is_kept[mark.person]) }
   }
 }
 
@@ -110,8 +115,7 @@ test "however the words are spaced, each mark keeps its reading and stays set as
   gaps: [Gap; 7],
   is_set_aside: Bool,
 ) {
-  all = List.filled_by(phrases.size, i => Size(i))
-  var stone = stone_of(all, "\n", all), respaced = ""
+  var stone = with_readings(stone_with(phrases, "\n", opening: "")), respaced = ""
   for edit mark in stone.marks { mark.is_set_aside = is_set_aside }
   for at, word in words_of(stone.inscription) { respaced += word.text + spacing(gaps[at % 7]) }
 
@@ -122,7 +126,7 @@ test "however the words are spaced, each mark keeps its reading and stays set as
 }
 
 test "splitting or joining a mark's words loses its reading, though only spaces were typed" {
-  stone = stone_of([1], "", [1])
+  stone = with_readings(stone_with(["3 V 1912"], "", opening: ""))
   corrected = retyped(stone, each("3 V 19 12", "3 V1912", "3V 19 12")).stone
   expect corrected.marks.map(mark => mark.read_as) == [""]
 }
@@ -191,23 +195,6 @@ table Bit | text: Str {
 type Bits = List<Bit> where 1 <= it.size <= 5
 
 fn spelled(bits: [Bit]) -> Text { bits.map(bit => Text(bit.text)).join(" ") }
-
-// A stone on which each of these phrases is marked, for a person of its own.
-fn stone_with(phrases_on_it: [Text], between: Str) -> Stone {
-  var stone = Stone { inscription: "Jan zm. ", person_count: phrases_on_it.size }
-  for person, phrase in phrases_on_it {
-    start = stone.inscription.size
-    stone.marks.push(Mark {
-      person,
-      kind: :age,
-      passage: Passage { start, end: start + phrase.size },
-    })
-
-    stone.inscription += "{phrase}{between}"
-  }
-
-  stone
-}
 
 // Every phrase of so many words.
 fn phrases_of(size: Int) -> List<Text> {

@@ -2,6 +2,7 @@
 import time
 import ../dates/calendar { Day, day_of }
 import ../dates/day_set { DaySet }
+import ../reading/worn { with_worn_digits }
 import ./people { Person, alone }
 
 type BirthOffset = Int where 0 <= it <= 60_000
@@ -42,16 +43,6 @@ fn true_ages(born: time.Date, died: time.Date, days: Int) -> List<Text> {
   }
 
   ages
-}
-
-fn with_worn_digits(text: Str, is_worn: [Bool]) -> Text {
-  var worn = "", digits_seen = 0
-  for sign in text.chars {
-    worn.push_char(if sign.is_digit() and is_worn.get(digits_seen) == true { '?' } else { sign })
-    if sign.is_digit() { digits_seen += 1 }
-  }
-
-  worn
 }
 
 test "a true age keeps the true dates, however its digits are worn" (

@@ -11,7 +11,9 @@ pub fn clues_of(inscription: Str) -> List<(Kind, Text)> {
   phrases = clues_in(tokens, known)
   var names = Set<Int>()
   for at in known {
-    if not phrases.any(phrase => phrase.stretch.has(at)) { names.add(at) }
+    if not phrases.any(phrase => phrase.stretch.first <= at <= phrase.stretch.last) {
+      names.add(at)
+    }
   }
 
   with_signs(phrases, tokens, names).filter_map(

@@ -36,8 +36,6 @@ fn is_word(text: Str) -> Bool { text.chars.any(c => c == '?' or unicode.is_word_
 // The tokens from `first` to `last`, both included.
 pub data Stretch { first: Int, last: Int }
 
-pub fn Stretch.has(self, at: Int) -> Bool { @first <= at <= @last }
-
 // `edge` stands before the first token and after the last, and has the signs that begin the text.
 pub type Tokens { pub readonly all: List<Token>, edge: Token }
 
