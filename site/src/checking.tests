@@ -1,11 +1,11 @@
 // Checking suggestions: on the stone, by keyboard, on a phone, and while the stone changes.
 import test_tabs { css, open_tab, wait }
-import ./steps { mark, marked_words, open_unmarked_stone, people_shown, suggest_for, suggested }
+import ./steps { mark, marked_words, open_unmarked_stone, people_shown, open_suggested, suggested }
 
 with test_tabs
 
 test "suggestions are drawn on the stone, and not as marks" {
-  tab = suggest_for("Jan Kot\nzm. 3 V 1912\nAnna\nPokój jej")
+  tab = open_suggested("Jan Kot\nzm. 3 V 1912\nAnna\nPokój jej")
   expect tab.texts(css("button.piece:has(.suggested.person-0)")) == ["Jan", "Kot", "3", "V", "1912"]
   expect tab.texts(css("button.piece:has(.suggested.person-1)")) == ["Anna"]
   expect tab.texts(css(".piece:has([data-label='died?'])")) == ["3"]
@@ -18,7 +18,7 @@ test "suggestions are drawn on the stone, and not as marks" {
 }
 
 test "the keyboard goes down the list" {
-  tab = suggest_for("Jan Kot\nzm. 1912\nAnna")
+  tab = open_suggested("Jan Kot\nzm. 1912\nAnna")
   tab.click("Close suggestions")
   tab.press("u")
   for _ in 0..4 { tab.press("tab") }
@@ -75,7 +75,7 @@ test "suggestions keep up with another tab's marks, and go when it edits the tex
 }
 
 test "what's given to someone stays theirs when another is removed, and when that's undone" {
-  tab = suggest_for("Kot\nLis\nSowa\nzm. 1900")
+  tab = open_suggested("Kot\nLis\nSowa\nzm. 1900")
   for surname in ["Kot", "Lis", "Sowa"] {
     if surname != "Kot" { tab.click("Add person") }
     mark(tab, surname, surname, "Surname")
@@ -91,7 +91,7 @@ test "what's given to someone stays theirs when another is removed, and when tha
 }
 
 test "a name stays with what was accepted for it, through Undo and Redo" {
-  tab = suggest_for("Jan\nAnna\nPiotr Lis")
+  tab = open_suggested("Jan\nAnna\nPiotr Lis")
   tab.click("Accept Lis")
   tab.click("Undo")
   expect suggested(tab).last() == "Piotr (Person 3, new): Surname Lis"

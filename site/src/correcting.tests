@@ -2,7 +2,7 @@ import test_tabs { BrowserTab, css }
 import ./records/backup { Backup, write_backup }
 import ./records/retyping { Edit, dated_stone, inscription_after, losses_after }
 import ./steps {
-  add_stone, download, import_file, mark, marked_words, open_empty_cemetery, ranges, suggest_for,
+  add_stone, download, import_file, mark, marked_words, open_accepted, open_empty_cemetery, ranges,
 }
 
 with test_tabs
@@ -90,8 +90,7 @@ test "whatever is done to each mark's words, the warnings count just what was lo
 
 // Accepts what's suggested for a stone, and then replaces some of its words.
 fn open_corrected(inscription: Str, words: Str, typed: Str) -> BrowserTab {
-  tab = suggest_for(inscription)
-  tab.click("Accept all")
+  tab = open_accepted(inscription)
   tab.click("Edit text")
   tab.type("Inscription", inscription.replace(words, typed))
   tab

@@ -1,16 +1,8 @@
 // The cases of the tickets on double dates and the old style. Some are in suggestions.tests.
-import test_tabs { BrowserTab, css, open_tab }
-import ./steps { add_stone, download, import_file, open_empty_cemetery, ranges, suggest_for }
+import test_tabs { css, open_tab }
+import ./steps { add_marked, backed_up, download, open_backed_up, open_suggested, ranges }
 
 with test_tabs
-
-// Types a stone with nothing but these words, and marks them all.
-fn add_marked(tab: BrowserTab, words: Str, kind: Str) {
-  add_stone(tab, words)
-  tab.click(css("button.piece:first-of-type"))
-  tab.click(css("button.piece:last-of-type"))
-  tab.click(css(".kinds button", text: kind))
-}
 
 test "a double date that's marked as Died gives its new-style day, and says so" {
   set_time_limit(120s)
@@ -38,7 +30,7 @@ test "a double date that's marked as Born may have two months, or two years" {
 
 test "a double date counts with an age, in the Index and in the exports" {
   set_time_limit(120s)
-  tab = suggest_for("Jan Lis\nzm. 7/20 VI 1912\nżył lat 70")
+  tab = open_suggested("Jan Lis\nzm. 7/20 VI 1912\nżył lat 70")
   expect tab.texts(css(".suggestions small"))[2] == "20 June 1912, new style."
   tab.click("Accept all")
   expect ranges(tab) == ["21 Jun 1841 – 20 Jun 1842", "20 Jun 1912"]
@@ -53,7 +45,7 @@ test "a double date counts with an age, in the Index and in the exports" {
 
 test "double dates can be part of a contradiction" {
   set_time_limit(120s)
-  tab = suggest_for("Józef Nowak\n2/14 II 1831 – 3/15 V 1890\nżył lat 69")
+  tab = open_suggested("Józef Nowak\n2/14 II 1831 – 3/15 V 1890\nżył lat 69")
   expect tab.count(css(".suggestions li")) == 5 and tab.count(css(".suggestions .warning")) == 0
   tab.click("Accept all")
   expect tab.texts(css(".contradiction .carved")) == ["2/14 II 1831", "3/15 V 1890", "żył lat 69"]
@@ -63,21 +55,13 @@ test "double dates can be part of a contradiction" {
   expect ranges(tab) == ["14 Feb 1831", "15 May 1890"]
 }
 
-// A stone as it's written in a backup, with its date marked as Died.
-fn backed_up(number: Int, read_as: Str, is_set_aside: Bool) -> Text {
-  """
-    \{"number":{number},"place":"Grave {number}","inscription":"zm. 3/15 V 1890","person_count":1,
-    "marks":[\{"person":0,"kind":"death","passage":\{"start":4,"end":15},
-    "read_as":"{read_as}","is_set_aside":{is_set_aside}}]}
-    """
-}
-
 test "a double date in an old backup is read, unless it has a reading or is set aside" {
   set_time_limit(120s)
-  stones = [backed_up(1, "", false), backed_up(2, "16 V 1890", false), backed_up(3, "", true)]
-  tab = open_empty_cemetery()
-  import_file(tab, "old.json", "\{\"stones\":[{stones.join(",")}]}")
-  tab.reload()
+  tab = open_backed_up([
+    backed_up(1, "3/15 V 1890"),
+    backed_up(2, "3/15 V 1890", read_as: "16 V 1890"),
+    backed_up(3, "3/15 V 1890", is_set_aside: true),
+  ])
   for at, death in ["15 May 1890", "16 May 1890", "Unknown"] {
     tab.click(css(".stones strong", text: "Grave {at + 1}"))
     expect ranges(tab)[1] == death
@@ -109,10 +93,7 @@ test "a single date in the old style is flagged, until it's given a reading" {
 
 test "a date in the old style is flagged on a stone that was saved before, and in its export" {
   set_time_limit(120s)
-  tab = open_empty_cemetery()
-  saved = backed_up(1, "", false).replace("3/15 V 1890", "3 V 1890 st. st.").replace(":15", ":20")
-  import_file(tab, "old.json", "\{\"stones\":[{saved}]}")
-  tab.reload()
+  tab = open_backed_up([backed_up(1, "3 V 1890 st. st.")])
   expect ranges(tab)[1] == "Unknown"
   table = download(tab, "Index as a table (CSV)")
   expect table.contains("can't be read") and not table.contains("1890-05-03")

@@ -2,7 +2,7 @@ import test_tabs { css, open_tab, wait }
 import ./records/backup { Backup, write_backup }
 import ./records/examples { examples }
 import ./records/stone { Stone }
-import ./steps { add_stone, import_file, mark, ranges }
+import ./steps { add_stone, add_suggested, import_file, mark, ranges }
 
 with test_tabs
 
@@ -33,8 +33,7 @@ test "a stone of 99 people is suggested, with a name from among two thousand oth
   stones = List.filled_by(2000, i => Stone { ..examples[i % 2], place: "Grave-{i}" })
   tab = open_tab("/")
   import_file(tab, "large.json", write_backup(Backup { stones }))
-  add_stone(tab, "Helenka Kot\nzm. 3 V 1912\nżyła lat 70\n".repeat(99))
-  tab.click("Suggest marks")
+  add_suggested(tab, "Helenka Kot\nzm. 3 V 1912\nżyła lat 70\n".repeat(99))
   expect tab.is_visible("396 suggestions to check")
   tab.click("Accept all")
   expect ranges(tab).count(range => range == "4 May 1841 – 3 May 1842") == 99

@@ -35,6 +35,14 @@ pub fn add_stone(tab: BrowserTab, inscription: Str) {
   tab.click("Mark the names and dates")
 }
 
+// Types a stone with nothing but these words, and marks them all.
+pub fn add_marked(tab: BrowserTab, words: Str, kind: Str) {
+  add_stone(tab, words)
+  tab.click(css("button.piece:first-of-type"))
+  tab.click(css("button.piece:last-of-type"))
+  tab.click(css(".kinds button", text: kind))
+}
+
 // Each surname gets a stone of its own.
 pub fn add_surnames(tab: BrowserTab, surnames: [Str]) {
   for surname in surnames {
@@ -51,6 +59,24 @@ pub fn import_file(tab: BrowserTab, name: Str, text: Str) {
   tab.type(css("input[type=file]"), name)
 }
 
+// A stone with just a death, written out as earlier versions of the page put it in a backup.
+pub fn backed_up(number: Int, date: Str, read_as: Str = "", is_set_aside: Bool = false) -> Text {
+  sign = "zm. "
+  """
+    \{"number":{number},"place":"Grave {number}","inscription":"{sign}{date}","person_count":1,
+    "marks":[\{"person":0,"kind":"death",
+    "passage":\{"start":{sign.size},"end":{sign.size + date.size}},
+    "read_as":"{read_as}","is_set_aside":{is_set_aside}}]}
+    """
+}
+
+pub fn open_backed_up(stones: [Text]) -> BrowserTab {
+  tab = open_empty_cemetery()
+  import_file(tab, "old.json", "\{\"stones\":[{stones.join(",")}]}")
+  tab.reload()
+  tab
+}
+
 pub fn download(tab: BrowserTab, choice: Str) -> Text {
   tab.click("Export")
   tab.click(choice)
@@ -64,10 +90,31 @@ pub fn suggested(tab: BrowserTab) -> List<Text> {
   List.filled_by(words.size, at => "{people[at]}: {kinds[at]} {words[at]}")
 }
 
-pub fn suggest_for(inscription: Str) -> BrowserTab {
-  tab = open_empty_cemetery()
+// The words of the suggestions that can't be read.
+pub fn flagged(tab: BrowserTab) -> List<Text> {
+  tab.texts(css(".suggestions li:has(.warning) .carved"))
+}
+
+pub fn add_suggested(tab: BrowserTab, inscription: Str) {
   add_stone(tab, inscription)
   tab.click("Suggest marks")
+}
+
+// Adds a stone, and accepts all that's suggested for it.
+pub fn add_accepted(tab: BrowserTab, inscription: Str) {
+  add_suggested(tab, inscription)
+  tab.click("Accept all")
+}
+
+pub fn open_suggested(inscription: Str) -> BrowserTab {
+  tab = open_empty_cemetery()
+  add_suggested(tab, inscription)
+  tab
+}
+
+pub fn open_accepted(inscription: Str) -> BrowserTab {
+  tab = open_empty_cemetery()
+  add_accepted(tab, inscription)
   tab
 }
 

@@ -2,8 +2,9 @@
 import test_tabs { BrowserTab, css, open_tab }
 import ./records/examples { examples }
 import ./steps {
-  add_stone, download, families_shown, mark, marked_words, open_empty_cemetery, open_unmarked_stone,
-  people_shown, ranges, suggest_for, suggested,
+  add_accepted, add_stone, add_suggested, download, families_shown, flagged, mark, marked_words,
+  open_accepted, open_empty_cemetery, open_unmarked_stone, people_shown, ranges, open_suggested,
+  suggested,
 }
 
 with test_tabs
@@ -14,10 +15,6 @@ fn exports(tab: BrowserTab) -> List<Text> {
   tab.press("escape")
   expect choices.size == 3
   choices.map(choice => download(tab, choice))
-}
-
-fn flagged(tab: BrowserTab) -> List<Text> {
-  tab.texts(css(".suggestions li:has(.warning) .carved"))
 }
 
 test "suggestions change nothing until they're accepted" {
@@ -44,7 +41,7 @@ test "suggestions change nothing until they're accepted" {
   expect not tab.is_visible("There's nothing to suggest.")
   tab.click("Suggest marks")
   expect tab.is_visible("There's nothing to suggest.")
-  expect suggest_for("N.N.").is_visible("There's nothing to suggest.")
+  expect open_suggested("N.N.").is_visible("There's nothing to suggest.")
 }
 
 test "the shared stone is marked as by hand, in one step for Undo" {
@@ -61,11 +58,10 @@ test "the shared stone is marked as by hand, in one step for Undo" {
 }
 
 test "a family's grave, in capitals" {
-  tab = suggest_for(
+  tab = open_accepted(
     "GRÓB RODZINY NOWAKÓW\nSTANISŁAW\n1901–1974\nMARIA Z DOMU SIKORA\n5.II.1905 - 17.XI.1988\n"
       + "ŚPIJCIE W POKOJU"
   )
-  tab.click("Accept all")
   expect ranges(tab)
     == ["1 Jan 1901 – 31 Dec 1901", "1 Jan 1974 – 31 Dec 1974", "5 Feb 1905", "17 Nov 1988"]
   expect marked_words(tab) == [
@@ -77,7 +73,7 @@ test "a family's grave, in capitals" {
 }
 
 test "clues that can't be read are suggested whole, and flagged" {
-  tab = suggest_for("Józef Nowak\nur. około 1850\nzm. 3/15 V 1890\nżył przeszło lat 40")
+  tab = open_suggested("Józef Nowak\nur. około 1850\nzm. 3/15 V 1890\nżył przeszło lat 40")
   expect flagged(tab) == ["około 1850", "żył przeszło lat 40"]
   expect suggested(tab).size == 5
   tab.click("Accept all")
@@ -85,7 +81,7 @@ test "clues that can't be read are suggested whole, and flagged" {
 }
 
 test "the words around a date aren't taken for a part of it" {
-  tab = suggest_for(
+  tab = open_suggested(
     "Jan Józef Lis\nur. w Krakowie 14 II\n18?6\nzm. 3 V 1912 po długiej chorobie\n"
       + "w 57 roku życia\npochowany 6 V 1912"
   )
@@ -128,7 +124,7 @@ test "a mark that was made by hand keeps its reading" {
 }
 
 test "suggestions can be dismissed, or given to another person" {
-  tab = suggest_for("Jan i Anna Kowalscy\nzm. 1920\nFundator Piotr Lis")
+  tab = open_suggested("Jan i Anna Kowalscy\nzm. 1920\nFundator Piotr Lis")
   expect suggested(tab) == [
     "Jan (Person 1): Given name Jan",
     "Anna (Person 2, new): Given name Anna",
@@ -148,7 +144,7 @@ test "suggestions can be dismissed, or given to another person" {
 }
 
 test "suggestions keep up with marking by hand, and a marked name is known on other stones" {
-  tab = suggest_for("Adam Sowa\nzm. 1900\nXawera Sowa\nzm. 1910")
+  tab = open_suggested("Adam Sowa\nzm. 1900\nXawera Sowa\nzm. 1910")
   expect suggested(tab)[2..] == ["Adam (Person 1): Died 1900", "Adam (Person 1): Died 1910"]
   tab.click("Add person")
   mark(tab, "Xawera", "Xawera", "Given name")
@@ -156,8 +152,7 @@ test "suggestions keep up with marking by hand, and a marked name is known on ot
   tab.click("Accept all")
   expect people_shown(tab) == ["Adam Sowa", "Xawera Sowa"] and tab.count(css(".contradiction")) == 0
 
-  add_stone(tab, "Xawera Kot")
-  tab.click("Suggest marks")
+  add_suggested(tab, "Xawera Kot")
   expect suggested(tab)
     == ["Xawera (Person 1): Given name Xawera", "Xawera (Person 1): Surname Kot"]
   tab.click("Edit text")
@@ -167,20 +162,12 @@ test "suggestions keep up with marking by hand, and a marked name is known on ot
   expect suggested(tab) == []
 }
 
-// Adds a stone, and accepts all that's suggested. Gives the people, and their births and deaths.
-fn taken(tab: BrowserTab, inscription: Str) -> (List<Text>, List<Text>) {
-  add_stone(tab, inscription)
-  tab.click("Suggest marks")
-  tab.click("Accept all")
-  (people_shown(tab), ranges(tab))
-}
-
 test "a person isn't lost after an infant who lived nearly a year" {
   set_time_limit(120s)
-  (people, dates) =
-    taken(open_tab("/"), "Jan Kot\nzm. 1912\nżył niecały rok\nAnna Kot\nzm. 1920\nżyła lat 70")
-  expect people == ["Jan Kot", "Anna Kot"]
-  expect dates == [
+  tab = open_tab("/")
+  add_accepted(tab, "Jan Kot\nzm. 1912\nżył niecały rok\nAnna Kot\nzm. 1920\nżyła lat 70")
+  expect people_shown(tab) == ["Jan Kot", "Anna Kot"]
+  expect ranges(tab) == [
     "31 Dec 1912 or earlier",
     "1 Jan 1912 – 31 Dec 1912",
     "2 Jan 1849 – 31 Dec 1850",
@@ -191,13 +178,12 @@ test "a person isn't lost after an infant who lived nearly a year" {
 test "names and dates aren't lost after dożył or ukończeniu" {
   set_time_limit(120s)
   tab = open_tab("/")
-  (people, dates) =
-    taken(tab, "Jan Kot\ndożył sędziwego wieku\nzm. 3 V 1912\nAnna Kot\nur. 1850\nzm. 1920")
-  expect people == ["Jan Kot", "Anna Kot"]
-  expect dates[1..] == ["3 May 1912", "1 Jan 1850 – 31 Dec 1850", "1 Jan 1920 – 31 Dec 1920"]
+  add_accepted(tab, "Jan Kot\ndożył sędziwego wieku\nzm. 3 V 1912\nAnna Kot\nur. 1850\nzm. 1920")
+  expect people_shown(tab) == ["Jan Kot", "Anna Kot"]
+  expect ranges(tab)[1..] == ["3 May 1912", "1 Jan 1850 – 31 Dec 1850", "1 Jan 1920 – 31 Dec 1920"]
 
-  (_, later) = taken(tab, "Jan Kot\nzm. 1912 po ukończeniu studiów\nAnna Kot\nzm. 1920")
-  expect later == [
+  add_accepted(tab, "Jan Kot\nzm. 1912 po ukończeniu studiów\nAnna Kot\nzm. 1920")
+  expect ranges(tab) == [
     "31 Dec 1912 or earlier",
     "1 Jan 1912 – 31 Dec 1912",
     "31 Dec 1920 or earlier",
@@ -214,41 +200,39 @@ test "an age with a word that isn't known is suggested whole, and flagged" {
     "żyła 6 niedziel i 3 dni",
     "żyła 2 lata 3 m-ce i 5 dni",
   ] {
-    add_stone(tab, "Anna Kot\nzm. 3 V 1912\n{age}")
-    tab.click("Suggest marks")
+    add_suggested(tab, "Anna Kot\nzm. 3 V 1912\n{age}")
     expect suggested(tab)[3..] == ["Anna (Person 1): Age {age}"] and flagged(tab) == [age]
     tab.click("Accept all")
     expect ranges(tab)[0] == "3 May 1912 or earlier"
   }
 
-  expect taken(tab, "Anna Kot\nzm. 3 V 1912\nżyła 2 lata i 3 miesiące").1[0]
-    == "4 Jan 1910 – 3 Feb 1910"
+  add_accepted(tab, "Anna Kot\nzm. 3 V 1912\nżyła 2 lata i 3 miesiące")
+  expect ranges(tab)[0] == "4 Jan 1910 – 3 Feb 1910"
 }
 
 test "a span of years is one flagged date, and gives no age" {
   set_time_limit(120s)
   tab = open_tab("/")
   for (years, closing) in [("1939–45", "r."), ("1914–18", "roku"), ("1911 lub 12", "r.")] {
-    add_stone(tab, "Jan Kot\nzm. {years} {closing}")
-    tab.click("Suggest marks")
+    add_suggested(tab, "Jan Kot\nzm. {years} {closing}")
     expect suggested(tab)[2..] == ["Jan (Person 1): Died {years}"] and flagged(tab) == [years]
     tab.click("Accept all")
     expect ranges(tab) == ["Unknown", "Unknown"]
   }
 
-  expect taken(tab, "Jan Kot\nzm. 1939 w 45 r. życia").1
-    == ["2 Jan 1894 – 31 Dec 1895", "1 Jan 1939 – 31 Dec 1939"]
+  add_accepted(tab, "Jan Kot\nzm. 1939 w 45 r. życia")
+  expect ranges(tab) == ["2 Jan 1894 – 31 Dec 1895", "1 Jan 1939 – 31 Dec 1939"]
 }
 
 test "a date is suggested with its words about the old style, and flagged" {
   set_time_limit(120s)
   tab = open_tab("/")
   for date in ["3 maja 1890 r. starego stylu", "3 maja 1890 st. st."] {
-    add_stone(tab, "Jan Kot\nzm. {date}")
-    tab.click("Suggest marks")
+    add_suggested(tab, "Jan Kot\nzm. {date}")
     expect suggested(tab)[2..] == ["Jan (Person 1): Died {date}"] and flagged(tab) == [date]
   }
 
-  expect taken(tab, "Jan Kot\nzm. 3 maja 1920\nst. sierżant").1[1] == "3 May 1920"
+  add_accepted(tab, "Jan Kot\nzm. 3 maja 1920\nst. sierżant")
+  expect ranges(tab)[1] == "3 May 1920"
   expect marked_words(tab)[2] == "3 maja 1920" and tab.count(css(".findings .warning")) == 0
 }
