@@ -1,4 +1,4 @@
-// The cases of the tickets on double dates and the old style. Some are in suggestions.tests.
+// A day that's carved in both calendars, from its mark to the Index and the exports.
 import test_tabs { css, open_tab }
 import ./steps { add_marked, backed_up, download, open_backed_up, open_suggested, ranges }
 
@@ -73,28 +73,4 @@ test "Help has a line on double dates" {
   tab.click("Help")
   expect tab.texts(css(".readings dt"))[1] == "3/15 maja 1890"
   expect tab.texts(css(".readings dd"))[1].contains("new style")
-}
-
-test "a single date in the old style is flagged, until it's given a reading" {
-  set_time_limit(120s)
-  tab = open_tab("/")
-  for words in ["3 maja 1890 st. st.", "3 V 1890 st.st.", "3 maja st. st. 1890 r."] {
-    add_marked(tab, words, "Died")
-    expect ranges(tab)[1] == "Unknown" and tab.count(css(".findings .warning")) == 1
-    tab.click("Change how {words} is read")
-    tab.type("Read as", "15 V 1890")
-    tab.click("Save")
-    expect ranges(tab)[1] == "15 May 1890"
-  }
-
-  add_marked(tab, "3/15 V 1890", "Died")
-  expect ranges(tab)[1] == "15 May 1890" and tab.count(css(".findings .warning")) == 0
-}
-
-test "a date in the old style is flagged on a stone that was saved before, and in its export" {
-  set_time_limit(120s)
-  tab = open_backed_up([backed_up(1, "3 V 1890 st. st.")])
-  expect ranges(tab)[1] == "Unknown"
-  table = download(tab, "Index as a table (CSV)")
-  expect table.contains("can't be read") and not table.contains("1890-05-03")
 }

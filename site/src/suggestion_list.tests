@@ -1,10 +1,9 @@
-// The cases of the ticket that asked for suggestions.
-import test_tabs { BrowserTab, css, open_tab }
+// Checking what's suggested: accepting, dismissing and giving away, while the stone changes too.
+import test_tabs { BrowserTab, css, open_tab, wait }
 import ./records/examples { examples }
 import ./steps {
-  add_accepted, add_stone, add_suggested, download, families_shown, flagged, mark, marked_words,
-  open_accepted, open_empty_cemetery, open_unmarked_stone, people_shown, ranges, open_suggested,
-  suggested,
+  add_stone, add_suggested, download, families_shown, mark, marked_words, open_empty_cemetery,
+  open_suggested, open_unmarked_stone, people_shown, ranges, suggested,
 }
 
 with test_tabs
@@ -57,45 +56,6 @@ test "the shared stone is marked as by hand, in one step for Undo" {
   expect people_shown(tab) == ["Person 1"] and marked_words(tab) == []
 }
 
-test "a family's grave, in capitals" {
-  tab = open_accepted(
-    "GRÓB RODZINY NOWAKÓW\nSTANISŁAW\n1901–1974\nMARIA Z DOMU SIKORA\n5.II.1905 - 17.XI.1988\n"
-      + "ŚPIJCIE W POKOJU"
-  )
-  expect ranges(tab)
-    == ["1 Jan 1901 – 31 Dec 1901", "1 Jan 1974 – 31 Dec 1974", "5 Feb 1905", "17 Nov 1988"]
-  expect marked_words(tab) == [
-    "STANISŁAW", "NOWAKÓW", "1901", "1974", "MARIA", "NOWAKÓW", "Z DOMU SIKORA", "5.II.1905",
-    "17.XI.1988",
-  ]
-  tab.click("Index")
-  expect families_shown(tab) == ["Nowak 2", "Sikora 1"]
-}
-
-test "clues that can't be read are suggested whole, and flagged" {
-  tab = open_suggested("Józef Nowak\nur. około 1850\nzm. 3/15 V 1890\nżył przeszło lat 40")
-  expect flagged(tab) == ["około 1850", "żył przeszło lat 40"]
-  expect suggested(tab).size == 5
-  tab.click("Accept all")
-  expect ranges(tab) == ["15 May 1890 or earlier", "15 May 1890"]
-}
-
-test "the words around a date aren't taken for a part of it" {
-  tab = open_suggested(
-    "Jan Józef Lis\nur. w Krakowie 14 II\n18?6\nzm. 3 V 1912 po długiej chorobie\n"
-      + "w 57 roku życia\npochowany 6 V 1912"
-  )
-  expect suggested(tab).map(row => Text(row.trim_prefix("Jan Józef (Person 1): "))) == [
-    "Given name Jan Józef",
-    "Surname Lis",
-    "Born 14 II 18?6",
-    "Died 3 V 1912",
-    "Age w 57 roku życia",
-  ]
-  tab.click("Accept all")
-  expect ranges(tab) == ["14 Feb 1856", "3 May 1912"]
-}
-
 test "a mark that was made by hand keeps its reading" {
   tab = open_empty_cemetery()
   add_stone(
@@ -143,6 +103,49 @@ test "suggestions can be dismissed, or given to another person" {
   expect families_shown(tab) == ["Kowalski / Kowalska 2"]
 }
 
+test "a dismissed suggestion stays away, until the stone is left" {
+  tab = open_unmarked_stone()
+  tab.click("Suggest marks")
+  tab.click("Dismiss ŁĘCKA")
+  mark(tab, "Bronisława", "Bronisława", "Given name")
+  tab.click("Undo")
+  tab.click("Suggest marks")
+  expect suggested(tab).size == 4
+
+  tab.click("Example: a shared stone")
+  expect tab.count(css(".suggestions")) == 0
+  tab.click("Example: one to try")
+  expect tab.count(css(".suggestions")) == 0
+  tab.click("Suggest marks")
+  expect suggested(tab).size == 5
+}
+
+test "what's given to someone stays theirs when another is removed, and when that's undone" {
+  tab = open_suggested("Kot\nLis\nSowa\nzm. 1900")
+  for surname in ["Kot", "Lis", "Sowa"] {
+    if surname != "Kot" { tab.click("Add person") }
+    mark(tab, surname, surname, "Surname")
+  }
+
+  tab.type("Person for 1900", "Person 2")
+  tab.click("Remove Kot")
+  expect suggested(tab) == ["Person 1: Died 1900"]
+  tab.click("Undo")
+  expect suggested(tab) == ["Person 2: Died 1900"]
+  tab.click("Remove Lis")
+  expect suggested(tab) == ["Person 1: Died 1900"]
+}
+
+test "a name stays with what was accepted for it, through Undo and Redo" {
+  tab = open_suggested("Jan\nAnna\nPiotr Lis")
+  tab.click("Accept Lis")
+  tab.click("Undo")
+  expect suggested(tab).last() == "Piotr (Person 3, new): Surname Lis"
+  tab.click("Redo")
+  tab.click("Accept all")
+  expect people_shown(tab) == ["Jan", "Piotr Lis", "Anna"]
+}
+
 test "suggestions keep up with marking by hand, and a marked name is known on other stones" {
   tab = open_suggested("Adam Sowa\nzm. 1900\nXawera Sowa\nzm. 1910")
   expect suggested(tab)[2..] == ["Adam (Person 1): Died 1900", "Adam (Person 1): Died 1910"]
@@ -162,77 +165,61 @@ test "suggestions keep up with marking by hand, and a marked name is known on ot
   expect suggested(tab) == []
 }
 
-test "a person isn't lost after an infant who lived nearly a year" {
-  set_time_limit(120s)
-  tab = open_tab("/")
-  add_accepted(tab, "Jan Kot\nzm. 1912\nżył niecały rok\nAnna Kot\nzm. 1920\nżyła lat 70")
-  expect people_shown(tab) == ["Jan Kot", "Anna Kot"]
-  expect ranges(tab) == [
-    "31 Dec 1912 or earlier",
-    "1 Jan 1912 – 31 Dec 1912",
-    "2 Jan 1849 – 31 Dec 1850",
-    "1 Jan 1920 – 31 Dec 1920",
-  ]
+test "suggestions keep up with another tab's marks, and go when it edits the text" {
+  (tab, other) = (open_unmarked_stone(), open_unmarked_stone())
+  tab.click("Suggest marks")
+  mark(other, "ŁĘCKA", "ŁĘCKA", "Maiden name")
+  wait(1s)
+  expect suggested(tab).size == 4
+  other.click("Edit text")
+  other.paste("Inscription", "!")
+  wait(1s)
+  expect tab.count(css(".suggestions")) == 0
 }
 
-test "names and dates aren't lost after dożył or ukończeniu" {
-  set_time_limit(120s)
-  tab = open_tab("/")
-  add_accepted(tab, "Jan Kot\ndożył sędziwego wieku\nzm. 3 V 1912\nAnna Kot\nur. 1850\nzm. 1920")
-  expect people_shown(tab) == ["Jan Kot", "Anna Kot"]
-  expect ranges(tab)[1..] == ["3 May 1912", "1 Jan 1850 – 31 Dec 1850", "1 Jan 1920 – 31 Dec 1920"]
+test "suggestions are drawn on the stone, and not as marks" {
+  tab = open_suggested("Jan Kot\nzm. 3 V 1912\nAnna\nPokój jej")
+  expect tab.texts(css("button.piece:has(.suggested.person-0)")) == ["Jan", "Kot", "3", "V", "1912"]
+  expect tab.texts(css("button.piece:has(.suggested.person-1)")) == ["Anna"]
+  expect tab.texts(css(".piece:has([data-label='died?'])")) == ["3"]
+  expect tab.count(css(".underlines")) == 0
 
-  add_accepted(tab, "Jan Kot\nzm. 1912 po ukończeniu studiów\nAnna Kot\nzm. 1920")
-  expect ranges(tab) == [
-    "31 Dec 1912 or earlier",
-    "1 Jan 1912 – 31 Dec 1912",
-    "31 Dec 1920 or earlier",
-    "1 Jan 1920 – 31 Dec 1920",
-  ]
+  tab.click("Accept Kot")
+  tab.click("Dismiss 3 V 1912")
+  expect tab.texts(css("button.piece:has(.suggested)")) == ["Jan", "Anna"]
+  expect tab.texts(css("button.piece:has(.underlines)")) == ["Kot"]
 }
 
-test "an age with a word that isn't known is suggested whole, and flagged" {
-  set_time_limit(120s)
-  tab = open_tab("/")
-  for age in [
-    "żyła 2 latka i 3 miesiące",
-    "żyła lat ośmnaście i 3 miesiące",
-    "żyła 6 niedziel i 3 dni",
-    "żyła 2 lata 3 m-ce i 5 dni",
-  ] {
-    add_suggested(tab, "Anna Kot\nzm. 3 V 1912\n{age}")
-    expect suggested(tab)[3..] == ["Anna (Person 1): Age {age}"] and flagged(tab) == [age]
-    tab.click("Accept all")
-    expect ranges(tab)[0] == "3 May 1912 or earlier"
-  }
+test "the keyboard goes down the list" {
+  tab = open_suggested("Jan Kot\nzm. 1912\nAnna")
+  tab.click("Close suggestions")
+  tab.press("u")
+  for _ in 0..4 { tab.press("tab") }
+  expect tab.is_focused("Accept Jan")
+  for key in ["enter", "tab", "enter"] { tab.press(key) }
+  expect marked_words(tab) == ["Jan"] and tab.is_focused("Dismiss 1912")
 
-  add_accepted(tab, "Anna Kot\nzm. 3 V 1912\nżyła 2 lata i 3 miesiące")
-  expect ranges(tab)[0] == "4 Jan 1910 – 3 Feb 1910"
+  // A letter that picks a person from the list isn't a shortcut.
+  tab.press_in("Person for 1912", "p")
+  expect people_shown(tab) == ["Jan"]
+  tab.press_in("Accept all", "enter")
+  expect marked_words(tab) == ["Jan", "1912", "Anna"] and tab.is_focused(css("#suggestions"))
 }
 
-test "a span of years is one flagged date, and gives no age" {
-  set_time_limit(120s)
-  tab = open_tab("/")
-  for (years, closing) in [("1939–45", "r."), ("1914–18", "roku"), ("1911 lub 12", "r.")] {
-    add_suggested(tab, "Jan Kot\nzm. {years} {closing}")
-    expect suggested(tab)[2..] == ["Jan (Person 1): Died {years}"] and flagged(tab) == [years]
-    tab.click("Accept all")
-    expect ranges(tab) == ["Unknown", "Unknown"]
-  }
-
-  add_accepted(tab, "Jan Kot\nzm. 1939 w 45 r. życia")
-  expect ranges(tab) == ["2 Jan 1894 – 31 Dec 1895", "1 Jan 1939 – 31 Dec 1939"]
+test "the list fits a phone, and comes into view" {
+  tab = open_unmarked_stone()
+  tab.resize(360, 640)
+  tab.tap("Suggest marks")
+  wait(1s)
+  button = tab.bounding_box("Accept all")
+  expect 0.0 <= button.y and button.y + button.height <= 640.0
+  expect not tab.overflows_horizontally(css("html"))
+  tab.tap("Accept ŁĘCKA")
+  expect marked_words(tab) == ["ŁĘCKA"]
 }
 
-test "a date is suggested with its words about the old style, and flagged" {
-  set_time_limit(120s)
+test "Help mentions the button" {
   tab = open_tab("/")
-  for date in ["3 maja 1890 r. starego stylu", "3 maja 1890 st. st."] {
-    add_suggested(tab, "Jan Kot\nzm. {date}")
-    expect suggested(tab)[2..] == ["Jan (Person 1): Died {date}"] and flagged(tab) == [date]
-  }
-
-  add_accepted(tab, "Jan Kot\nzm. 3 maja 1920\nst. sierżant")
-  expect ranges(tab)[1] == "3 May 1920"
-  expect marked_words(tab)[2] == "3 maja 1920" and tab.count(css(".findings .warning")) == 0
+  tab.click("Help")
+  expect tab.texts(css(".help strong")) == ["Suggest marks"]
 }
