@@ -124,3 +124,15 @@ test "a mark is removed with a warning if there's no telling which words are its
   expect marked_words(tab) == ["Jan", "Kot", "3 V 1912"]
   expect warnings(tab) == ["This edit removed the words of 1 mark."]
 }
+
+test "a corrected date may grow on its own line, but goes if a line is added too" {
+  set_time_limit(120s)
+  tab = open_corrected("Jan Kot\nzm. 3 V 19?2", "19?2", "1912\nżył lat 70")
+  expect warnings(tab) == ["This edit removed the words of 1 mark."]
+  expect marked_words(tab) == ["Jan", "Kot"]
+  tab.click("Undo")
+  expect marked_words(tab) == ["Jan", "Kot", "3 V 19?2"]
+
+  tab.type("Inscription", "Jan Kot\nzm. 3 V 1912 r.")
+  expect warnings(tab) == [] and marked_words(tab) == ["Jan", "Kot", "3 V 1912 r."]
+}

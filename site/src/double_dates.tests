@@ -1,6 +1,8 @@
 // A day that's carved in both calendars, from its mark to the Index and the exports.
 import test_tabs { css, open_tab }
-import ./steps { add_marked, backed_up, download, open_backed_up, open_suggested, ranges }
+import ./steps {
+  add_marked, backed_up, download, open_accepted, open_backed_up, open_suggested, ranges,
+}
 
 with test_tabs
 
@@ -41,6 +43,19 @@ test "a double date counts with an age, in the Index and in the exports" {
   expect page.contains("Died:</b> 20 Jun 1912") and page.contains("zm. 7/20 VI 1912")
   tab.click("Index")
   expect tab.count(css("td", text: "20 Jun 1912")) == 1
+}
+
+test "a year that's carved once may be either day's, and the Index finds both" {
+  set_time_limit(120s)
+  tab = open_accepted("Jan Kot\nzm. 25 XII/6 I 1890\nżył 3 dni")
+  expect ranges(tab) == ["3 Jan 1890 – 3 Jan 1891", "6 Jan 1890 – 6 Jan 1891"]
+  expect tab.texts(css(".person summary"))
+    == ["2 separate possibilities", "2 separate possibilities"]
+  tab.click("Index")
+  for (year, count) in [("1889", 0), ("1890", 1), ("1891", 1), ("1892", 0)] {
+    tab.type("Could have died in", year)
+    expect (year, tab.count(css("td .carved"))) == (year, count)
+  }
 }
 
 test "double dates can be part of a contradiction" {

@@ -1,5 +1,7 @@
 import test_tabs { css, open_tab }
-import ./steps { add_stone, add_surnames, download, families_shown, import_file, mark, ranges }
+import ./steps {
+  add_stone, add_surnames, download, families_shown, import_file, mark, open_accepted, ranges,
+}
 
 with test_tabs
 
@@ -37,6 +39,18 @@ test "a dedication is filed with its family, as it's carved, in the index and in
   families = download(tab, "Index as a web page (HTML)").split_text("<h2 lang='pl'>").list()
   expect families[2].starts_with("Wróbel<") and families[2].contains(">Wróblowi</h3>")
   expect families[3].starts_with("Zaręby / Zaręba<") and families[3].count("<article>") == 3
+}
+
+test "a woman is under her maiden name and each half of her surname" {
+  tab = open_accepted("Anna z Kowalskich Nowak-Sowa\nzm. 1920")
+  tab.click("Index")
+  expect families_shown(tab) == ["Kowalski / Kowalska 1", "Nowak 1", "Sowa 1"]
+  rows = download(tab, "Index as a table (CSV)").split_text("\r\n").list()
+  expect rows[1..rows.size - 1].map(row => row.split(',').list()[..5].join(",")) == [
+    "Kowalski / Kowalska,maiden name,Anna,Nowak-Sowa,z Kowalskich",
+    "Nowak,surname,Anna,Nowak-Sowa,z Kowalskich",
+    "Sowa,surname,Anna,Nowak-Sowa,z Kowalskich",
+  ]
 }
 
 test "a death in sie. is shown and exported as one in August" {

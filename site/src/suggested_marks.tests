@@ -1,8 +1,8 @@
 // Which names, dates and ages the page suggests, and the dates that accepting them gives.
-import test_tabs { open_tab }
+import test_tabs { css, open_tab }
 import ./steps {
   add_accepted, add_suggested, families_shown, flagged, marked_words, open_accepted, open_suggested,
-  people_shown, ranges, suggested,
+  people_shown, ranges, suggested, warned_of,
 }
 
 with test_tabs
@@ -89,6 +89,17 @@ test "a span of years is one flagged date, and gives no age" {
   expect ranges(tab) == ["2 Jan 1894 – 31 Dec 1895", "1 Jan 1939 – 31 Dec 1939"]
 }
 
+test "an age in brackets after a year is no part of the date" {
+  tab = open_accepted("Jan Kot\nzm. 1912 (45 lat)")
+  expect marked_words(tab)[2..] == ["1912", "45 lat"] and warned_of(tab) == []
+  expect ranges(tab)[0] == "2 Jan 1866 – 31 Dec 1867"
+}
+
+test "a birthday on 29 February may be kept on either side of it" {
+  expect ranges(open_accepted("Jan Kot\nur. 29 II 1896\nżył lat 4"))[1]
+    == "28 Feb 1900 – 28 Feb 1901"
+}
+
 test "an age with a word that isn't known is suggested whole, and flagged" {
   set_time_limit(120s)
   tab = open_tab("/")
@@ -106,4 +117,16 @@ test "an age with a word that isn't known is suggested whole, and flagged" {
 
   add_accepted(tab, "Anna Kot\nzm. 3 V 1912\nżyła 2 lata i 3 miesiące")
   expect ranges(tab)[0] == "4 Jan 1910 – 3 Feb 1910"
+}
+
+test "an age runs on past one unknown word, but three end it" {
+  set_time_limit(120s)
+  tab = open_accepted("Jan Kot\nzm. 3 V 1912\nżył lat 70 chorował 3 miesiące")
+  expect warned_of(tab) == ["żył lat 70 chorował 3 miesiące"]
+  expect ranges(tab)[0] == "3 May 1912 or earlier"
+
+  add_accepted(tab, "Anna Kot\nzm. 3 V 1912\nżyła lat 30 wraz z córeczką 3 miesiące")
+  expect tab.texts(css(".contradiction h3")) == ["These can't both be true"]
+  expect tab.texts(css(".contradiction .carved")) == ["żyła lat 30", "3 miesiące"]
+  expect ranges(tab) == []
 }
