@@ -14,7 +14,9 @@ pub fn ranges(tab: BrowserTab) -> List<Text> { tab.texts(css(".range")) }
 pub fn marked_words(tab: BrowserTab) -> List<Text> { tab.texts(css(".findings .carved")) }
 
 // The words of the marks that can't be read, or are set aside.
-pub fn warned_of(tab: BrowserTab) -> List<Text> { tab.texts(css(".findings li:has(.warning) .carved")) }
+pub fn warned_of(tab: BrowserTab) -> List<Text> {
+  tab.texts(css(".findings li:has(.warning) .carved"))
+}
 
 pub fn open_unmarked_stone() -> BrowserTab {
   tab = open_tab("/")

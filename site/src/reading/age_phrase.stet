@@ -8,7 +8,7 @@ import ./worn
 pub data Amount { digits: Text, unit: Unit }
 
 // The amounts go from the largest unit to the smallest.
-pub data Phrase { amounts: List<Amount>, counting: Counting }
+pub data AgePhrase { amounts: List<Amount>, counting: Counting }
 
 // Polish tells the two ways of counting apart by the unit's case: "70 lat", but "w 70 roku".
 pub table unit_words(unit: Unit, counting: Counting) -> Str {
@@ -58,7 +58,7 @@ type Scan {
   spelled: Int? = none,
 }
 
-pub fn phrase_of(text: Str) -> Phrase? {
+pub fn phrase_of(text: Str) -> AgePhrase? {
   var scan = Scan {}
   for term in terms_of(text) {
     if not scan.add(term) { return none }
@@ -72,9 +72,9 @@ pub fn phrase_of(text: Str) -> Phrase? {
 
   amounts = List.filled_by(units.size, i => Amount { digits: scan.numbers[i], unit: units[i] })
   counting = scan.counting()
-  if amounts.size == 1 { return Phrase { amounts, counting } }
+  if amounts.size == 1 { return AgePhrase { amounts, counting } }
   if scan.stated.has(:running) or counting == :running or scan.may_be_begun() { return none }
-  Phrase { amounts, counting: :completed }
+  AgePhrase { amounts, counting: :completed }
 }
 
 // Where the words could be taken the other way too, both ways count.

@@ -1,7 +1,7 @@
 // Reads a carved age, such as "w 7? roku życia", into every age that it could be.
 import ../dates/ages { Age, Counting, Life, Period, Unit }
 import ../dates/day_set { Span }
-import ./age_phrase { Amount, Phrase }
+import ./age_phrase { AgePhrase, Amount }
 import ./worn { could_be }
 
 // `meaning` tells the volunteer how the age was understood.
@@ -18,7 +18,7 @@ pub fn read_age(text: Str) -> AgeReading? {
   AgeReading { ages: try ages_for(phrase), meaning: meaning(phrase) }
 }
 
-fn ages_for(phrase: Phrase) -> List<Age>? {
+fn ages_for(phrase: AgePhrase) -> List<Age>? {
   // Whichever digits were worn off an age in one unit, the age that was carved is kept.
   claim if phrase.amounts is [amount] {
     every count: u16 {
@@ -81,7 +81,7 @@ fn counts(amount: Amount) -> List<Int> {
   worn.readings(amount.digits).filter(count => amount.unit != :year or count <= most_years)
 }
 
-fn meaning(phrase: Phrase) -> Text {
+fn meaning(phrase: AgePhrase) -> Text {
   first = phrase.amounts[0]
   lived = phrase.amounts.map(in_full).join(" and ")
   begun = "the {ordinal(first.digits)} {first.unit.name}"

@@ -4,8 +4,8 @@ import unicode
 import ../dates/calendar { Day, Month, date_of, first_day, month_in }
 import ../dates/day_set { DaySet, Span }
 import ../dates/old_style
-import ./months { could_spell, every_month, month_names, months_for }
-import ./words { Word, is_among, is_number }
+import ./months { every_month, month_names, months_for }
+import ./words { Word, could_be_among, could_spell, is_among, is_number }
 import ./worn { could_be }
 
 pub const earliest_year = 1000
@@ -95,7 +95,7 @@ fn half_of(terms: [Text]) -> Parts? {
     [_, month, ..] if has_digit(month) => none
     [day] if is_day(day) => Parts { day }
     [day, month] if is_day(day) => Parts { day, month }
-    [day, month, year] if is_day(day) and is_year(year) => Parts { day, month, year }
+    [day, month, year] if is_day(day) and is_full_or_short_year(year) => Parts { day, month, year }
     else => none
   }
 }
@@ -211,12 +211,7 @@ fn could_be_cut_elsewhere(parts: Parts, text: Str) -> Bool {
 }
 
 // What's left of "poległ" may spell the start of "październik".
-fn could_be_a_filler(month: Str) -> Bool {
-  not is_number(month) and fillers.words().any(entry => match entry.strip_suffix("-") {
-    some(stem) => could_spell(month.first_bytes(stem.size), stem)
-    none => could_spell(month, entry)
-  })
-}
+fn could_be_a_filler(month: Str) -> Bool { not is_number(month) and could_be_among(month, fillers) }
 
 // Signs may stand for something that's missing, as in "3.–.1912" and "3 V 19—".
 fn has_gap(parts: Parts, text: Str) -> Bool {
@@ -245,7 +240,7 @@ fn could_be_day_before_month(parts: Parts, terms: [Text], text: Str) -> Bool {
 
 fn has_digit(term: Str) -> Bool { term.bytes.any(byte => byte.is_digit()) }
 fn is_full_year(term: Str) -> Bool { is_number(term) and term.size == 4 }
-fn is_year(term: Str) -> Bool { is_number(term) and term.size is 2 | 4 }
+fn is_full_or_short_year(term: Str) -> Bool { is_number(term) and term.size is 2 | 4 }
 fn is_day(term: Str) -> Bool { is_number(term) and term.size <= 2 }
 
 fn parts_of(terms: [Text]) -> Parts? {
@@ -253,7 +248,7 @@ fn parts_of(terms: [Text]) -> Parts? {
     [year] if is_full_year(year) => Parts { year }
     [month, year] if is_full_year(year) and not is_full_year(month) => Parts { month, year }
     [day, month] if is_day(day) and not is_number(month) => Parts { day, month }
-    [day, month, year] if is_day(day) and is_year(year) => Parts { day, month, year }
+    [day, month, year] if is_day(day) and is_full_or_short_year(year) => Parts { day, month, year }
     [year, month, day] if is_full_year(year) and is_day(day) => Parts { day, month, year }
     [month, day, year] if is_day(day) and is_full_year(year) => Parts { day, month, year }
     else => none

@@ -1,5 +1,5 @@
 // The ways that a month is carved: as digits, as a Roman numeral, or by name.
-import ./words
+import ./words { could_spell }
 import ./worn
 
 pub const month_names = [
@@ -40,13 +40,4 @@ fn could_be_month(term: Str, month: Int) -> Bool {
   could_spell(term, numerals[month - 1])
     or (term.size >= 3
       and spellings[month - 1].words().any(name => could_spell(term, name.first_bytes(term.size))))
-}
-
-pub fn could_spell(carved: Str, whole: Str) -> Bool {
-  if carved.size != whole.size { return false }
-  for at, letter in carved.bytes {
-    if letter != '?' and letter != whole[at] { return false }
-  }
-
-  true
 }

@@ -65,3 +65,32 @@ pub fn is_among(term: Str, entries: Str) -> Bool {
     term == entry
   })
 }
+
+// Whether a term could be this word, with a question mark for each letter that's worn.
+pub fn could_spell(carved: Str, whole: Str) -> Bool {
+  if carved.size != whole.size { return false }
+  for at, letter in carved.bytes {
+    if letter != '?' and letter != whole[at] { return false }
+  }
+
+  true
+}
+
+// Whether a worn term could be in a list such as `is_among` takes.
+pub fn could_be_among(term: Str, entries: Str) -> Bool {
+  entries.words().any(entry => if entry.strip_suffix("-") is some(stem) {
+    could_spell(term.first_bytes(stem.size), stem)
+  } else {
+    could_spell(term, entry)
+  })
+}
+
+// Whether what's legible of a worn word could begin one in a list such as `is_among` takes.
+pub fn could_begin(term: Str, entries: Str) -> Bool {
+  var legible = term
+  while legible.strip_suffix("?") is some(shorter) { legible = shorter }
+  entries.words().any(entry => {
+    size = if entry.ends_with("-") { min(legible.size, entry.size - 1) } else { legible.size }
+    could_spell(legible.first_bytes(size), entry.first_bytes(size))
+  })
+}

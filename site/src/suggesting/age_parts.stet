@@ -1,10 +1,11 @@
 // Finds how far the words of an age run, whether or not they can be read.
 import ../dates/ages { Unit }
 import ../reading/age_phrase { lived_words, unit_named }
+import ../reading/words { could_begin }
 import ./amounts { is_life_word, is_short_number, is_suffix, is_year, unit_after }
 import ./date_parts { date_part_from }
 import ./tokens { Stretch, Token, Tokens }
-import ./vocabulary { amount_hedges, could_be_unit, could_begin, hedges, leading_hedges, links }
+import ./vocabulary { amount_hedges, could_be_unit, hedges, leading_hedges, links }
 
 // What's been seen of an age. `last` is the last token that's surely part of it, and
 // `unit` is the last one that's legible.
@@ -40,7 +41,7 @@ pub fn age_from(tokens: Tokens, first: Int, given_names: Set<Int>) -> Stretch? {
 
 fn Scan.is_whole(self) -> Bool { @numbers > 0 and @numbers == @units }
 
-fn is_opening(token: Token) -> Bool { token.role == :lived or token.is_among("w we at in") }
+fn opens_age(token: Token) -> Bool { token.role == :lived or token.is_among("w we at in") }
 
 // Returns false if the token isn't one that an age is made of.
 fn Scan.add(edit self, tokens: Tokens, at: Int) -> Bool {
@@ -61,7 +62,7 @@ fn Scan.add(edit self, tokens: Tokens, at: Int) -> Bool {
       // Without a number, the "D." on a new line is more likely to be that of "D.O.M.".
       if @units > @numbers and token.term.size == 1 and tokens.begins_line(at) { return true }
     }
-    :worn if @units == 0 and could_be_unit(token.term) and not is_opening(after) => @units = 1
+    :worn if @units == 0 and could_be_unit(token.term) and not opens_age(after) => @units = 1
     :worn if follows_on => {}
     :hedge if @ends_with_hedge(tokens, at) => {}
     else => {
@@ -83,7 +84,7 @@ fn follows_count(tokens: Tokens, at: Int) -> Bool {
 }
 
 fn is_unknown(token: Token) -> Bool {
-  token.role == :plain and token.is_word() and not token.is_among(links) and not is_opening(token)
+  token.role == :plain and token.is_word() and not token.is_among(links) and not opens_age(token)
 }
 
 // Takes a word that isn't known, and all up to the next amount's unit, as in "2 latka i 3 dni". Or
@@ -125,8 +126,9 @@ fn Scan.unit_beyond(self, tokens: Tokens, from: Int, given_names: Set<Int>) -> I
     token = tokens.at(at)
     unknown = if is_unknown(token) { unknown + 1 } else { 0 }
     if unknown > 2 or given_names.has(at) { return none }
-    is_worn_unit = token.role == :worn and follows_count(tokens, at) and could_be_unit(token.term)
-    if token.role == :unit or is_worn_unit {
+    is_worn_after_count =
+      token.role == :worn and follows_count(tokens, at) and could_be_unit(token.term)
+    if token.role == :unit or is_worn_after_count {
       is_smaller =
         unit_named(token.term) is not some((unit, _)) or Int(unit) > Int(@unit else :year)
       if (is_smaller or is_joined) and is_of_amount(tokens, at, given_names) { return at }
@@ -165,7 +167,7 @@ fn Scan.ends_with_hedge(self, tokens: Tokens, at: Int) -> Bool {
 // Whether the age may go on after a word that it wouldn't end with.
 fn Scan.passes(self, tokens: Tokens, at: Int) -> Bool {
   (before, token) = (tokens.at(at - 1), tokens.at(at))
-  if is_opening(token) {
+  if opens_age(token) {
     if @is_whole() or before.is_among(links) { return true }
     return at == @first or @last < @first or (@units == 0 and is_worn_opening(tokens, @last))
   }
@@ -191,7 +193,7 @@ fn is_worn_opening(tokens: Tokens, at: Int) -> Bool {
 
 // A word or two that aren't known may stand inside an age, as in "żył zaledwie 3 dni".
 fn Scan.bridges(self, tokens: Tokens, at: Int) -> Bool {
-  next_at = tokens.skip(at, it => it.role == :plain and not is_opening(it))
+  next_at = tokens.skip(at, it => it.role == :plain and not opens_age(it))
   next = tokens.at(next_at)
   if next_at > at + 2 or next.line != tokens.at(at).line { return false }
   if not is_short_number(next) and next.role is not :spelled | :unit | :hedge { return false }

@@ -1,8 +1,9 @@
 // Tells a number that counts an age, as in "70 lat", from one that's part of a date.
 import ../reading/age_phrase { ordinal_suffixes }
-import ../reading/months { could_spell, months_for }
+import ../reading/months { months_for }
+import ../reading/words { could_be_among, could_begin }
 import ./tokens { Token, Tokens }
-import ./vocabulary { could_be_unit, could_begin, day_words, life_words, links }
+import ./vocabulary { could_be_unit, day_words, life_words, links }
 
 // A doubtful year such as "1912?" counts too.
 pub fn is_year(token: Token) -> Bool {
@@ -108,7 +109,7 @@ pub fn is_short_year(tokens: Tokens, at: Int) -> Bool {
   // One digit is more likely to begin an age, as in "1 rok", "2,5 roku" and "2 latka".
   if token.term == "1" or (token.term.size == 1 and not after.is_among(year_words)) { return false }
   unit_at = unit_after(tokens, at) else return not could_be_unread_unit(tokens, at + 1)
-  if year_words.words().any(word => could_spell(tokens.at(unit_at).term, word)) {
+  if could_be_among(tokens.at(unit_at).term, year_words) {
     return tokens.at(unit_at - 1).role != :spelled and not says_of_life(tokens, unit_at + 1)
   }
 

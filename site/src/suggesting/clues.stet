@@ -1,10 +1,10 @@
 // Finds the dates and ages on a stone, and which dates are births and deaths.
-import ../reading/months { could_spell }
+import ../reading/words { could_spell }
 import ../records/stone { Kind, Passage }
 import ./age_parts { age_from }
 import ./amounts { could_be_link, is_before_tie, is_nearly_a_unit, is_year }
 import ./date_parts {
-  DatePart, begins_old_style, date_part_from, gap_after, gap_before, is_opening,
+  DatePart, begins_old_style, date_part_from, gap_after, gap_before, opens_date,
 }
 import ./tokens { Stretch, Tokens }
 import ./vocabulary { leading_hedges, links }
@@ -107,7 +107,7 @@ fn goes_on(date: DatePart, part: DatePart, following: read DatePart?, tokens: To
 
   // A lone "?" may be the "r." that closes the first half of a double date.
   start = tokens.skip(date.next, it => {
-    is_opening(it) or it.role == :worn or it.term == "?" or it.is_among(links)
+    opens_date(it) or it.role == :worn or it.term == "?" or it.is_among(links)
   })
 
   is_tied = tokens.all[date.next..start].any(could_be_link)
@@ -117,7 +117,7 @@ fn goes_on(date: DatePart, part: DatePart, following: read DatePart?, tokens: To
   // The year comes first in "1912 r. dnia 3 maja".
   is_day = not part.has_year and (part.has_month or part.names_a_day(tokens))
   (date.numbers == 1 and not date.has_month and is_day)
-    or (first.line == last.line and not is_opening(first))
+    or (first.line == last.line and not opens_date(first))
 }
 
 // Takes in whatever beside a phrase changes how it's read. `limit` is where the next one begins.

@@ -1,6 +1,5 @@
 // Finds how far the words of a date run, whether or not they can be read.
-import ../reading/months { could_spell }
-import ../reading/words { Word, is_among }
+import ../reading/words { Word, could_be_among, is_among }
 import ./amounts { begins_amount, is_nearly_a_unit, is_short_number, is_short_year, is_year }
 import ./tokens { Stretch, Token, Tokens, is_dash }
 import ./vocabulary { day_words, links }
@@ -19,12 +18,12 @@ pub data DatePart {
 const opening_words = "{day_words} w we r rok roku rokiem latach anno on in the"
 const inner_words = "{links} go ego st nd rd th of m miesiaca"
 
-pub fn is_opening(token: Token) -> Bool { token.role == :hedge or token.is_among(opening_words) }
+pub fn opens_date(token: Token) -> Bool { token.role == :hedge or token.is_among(opening_words) }
 
 // `given_names` has the places of the tokens that are known as given names.
 pub fn date_part_from(tokens: Tokens, first: Int, given_names: Set<Int>) -> DatePart? {
   if is_nearly_a_unit(tokens, first) or is_nearly_a_unit(tokens, first - 1) { return none }
-  start = tokens.skip(first, is_opening)
+  start = tokens.skip(first, opens_date)
   var part = DatePart { stretch: Stretch { first, last: start - 1 } }
   for at in start..tokens.all.size {
     token = tokens.at(at)
@@ -59,7 +58,7 @@ pub fn date_part_from(tokens: Tokens, first: Int, given_names: Set<Int>) -> Date
 pub fn begins_old_style(tokens: Tokens, at: Int) -> Bool {
   [(at, "st star starego"), (at + 1, "st styl stylu")].all(((place, spellings)) => {
     token = tokens.at(place)
-    token.role != :number and spellings.words().any(word => could_spell(token.term, word))
+    token.role != :number and could_be_among(token.term, spellings)
   })
 }
 
@@ -97,7 +96,7 @@ fn is_month_here(tokens: Tokens, at: Int, part: DatePart, is_given_name: Bool) -
 // Whether a date goes on past a word that's no number or month.
 fn is_inside(tokens: Tokens, at: Int, part: DatePart, given_names: Set<Int>) -> Bool {
   (before, token) = (tokens.at(at - 1), tokens.at(at))
-  if is_opening(token) or token.is_among(inner_words) { return true }
+  if opens_date(token) or token.is_among(inner_words) { return true }
 
   // Stars may stand for what's missing, as in "3.*.1912".
   if token.term == "*" {
@@ -125,9 +124,9 @@ fn ends_date(tokens: Tokens, year_at: Int) -> Bool {
 fn is_carved_again(tokens: Tokens, year_at: Int) -> Bool {
   end = if is_closing(tokens, year_at + 1) { year_at + 1 } else { year_at }
   if not is_before_half(tokens.at(end)) or begins_old_style(tokens, end + 1) { return false }
-  day_at = tokens.skip(end + 1, is_opening)
+  day_at = tokens.skip(end + 1, opens_date)
   other_at = tokens.skip(day_at, it => {
-    is_short_number(it) or it.role is :month | :worn or is_opening(it) or it.is_among(inner_words)
+    is_short_number(it) or it.role is :month | :worn or opens_date(it) or it.is_among(inner_words)
   })
 
   (year, other) = (tokens.at(year_at), tokens.at(other_at))
@@ -173,7 +172,7 @@ fn is_closing(tokens: Tokens, at: Int) -> Bool {
 // Whether this can only be a date, and not a part of an age or a stray number.
 pub fn DatePart.is_sure(self, tokens: Tokens) -> Bool {
   if @numbers >= 3 or (@has_month and @numbers > 0) { return true }
-  if is_short_year(tokens, tokens.skip(@stretch.first, is_opening)) { return true }
+  if is_short_year(tokens, tokens.skip(@stretch.first, opens_date)) { return true }
   (before, last) = (tokens.at(@stretch.first - 1), tokens.at(@stretch.last))
   @has_year
     and (last.has_digit() or last.is_before_dash() or before.is_sign() or before.is_before_dash())
@@ -197,7 +196,7 @@ fn DatePart.is_double(self, tokens: Tokens) -> Bool {
 
 // Whether it begins as "dnia 3" does, which could otherwise be an age of three days.
 pub fn DatePart.names_a_day(self, tokens: Tokens) -> Bool {
-  tokens.all[@stretch.first..tokens.skip(@stretch.first, is_opening)].any(
+  tokens.all[@stretch.first..tokens.skip(@stretch.first, opens_date)].any(
     it => it.is_among(day_words)
   )
 }

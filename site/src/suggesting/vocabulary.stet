@@ -1,9 +1,9 @@
 // The part that a word could play in a date or an age. Terms are in lower case, without accents.
 import ../dates/ages { Counting, Unit }
 import ../reading/age_phrase { lived_words, unit_named, unit_words }
-import ../reading/months { could_spell, months_for }
+import ../reading/months { months_for }
 import ../reading/number_words { number_stems, number_word }
-import ../reading/words { is_among, is_number }
+import ../reading/words { could_be_among, could_begin, is_among, is_number }
 
 pub type Role =
   | number   // Digits and question marks.
@@ -64,19 +64,9 @@ const units =
 pub const clue_words =
   "{hedges} {links} {life_words} {lived_words} {units} {number_stems} {other_numbers}"
 
-pub fn could_be_unit(term: Str) -> Bool { units.words().any(unit => could_spell(term, unit)) }
+pub fn could_be_unit(term: Str) -> Bool { could_be_among(term, units) }
 
 // Whether what's legible of a worn word could begin a word of a date or an age.
 pub fn could_be_clue_word(term: Str) -> Bool {
   not months_for(term).is_empty() or could_begin(term, clue_words)
-}
-
-// Whether what's legible of a worn word could begin one in a list such as `is_among` takes.
-pub fn could_begin(term: Str, entries: Str) -> Bool {
-  var legible = term
-  while legible.strip_suffix("?") is some(shorter) { legible = shorter }
-  entries.words().any(entry => {
-    size = if entry.ends_with("-") { min(legible.size, entry.size - 1) } else { legible.size }
-    could_spell(legible.first_bytes(size), entry.first_bytes(size))
-  })
 }
