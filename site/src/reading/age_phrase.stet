@@ -1,6 +1,10 @@
 // Picks out the numbers and units in a carved age, and whether it counts whole units or begun ones.
 import ../dates/ages { Counting, Unit }
 import ./number_words { NumberWord, number_word }
+import ./vocabulary {
+  age_fillers, finished_words, in_words, lived_words, marked_life_words, ordinal_suffixes,
+  shortened_units, singular_units, two_way_words, unit_named,
+}
 import ./words { is_among, is_number, terms_of }
 import ./worn
 
@@ -9,40 +13,6 @@ pub data Amount { digits: Text, unit: Unit }
 
 // The amounts go from the largest unit to the smallest.
 pub data AgePhrase { amounts: List<Amount>, counting: Counting }
-
-// Polish tells the two ways of counting apart by the unit's case: "70 lat", but "w 70 roku".
-pub table unit_words(unit: Unit, counting: Counting) -> Str {
-  :year  | :completed => "lat lata latach l wiosen wiosny years annos"
-  :year  | :running   => "roku wiosnie"
-  :year  | :either    => "rok r year anno"
-  :month | :completed => "miesiace miesiecy months"
-  :month | :running   => "miesiacu"
-  :month | :either    => "miesiac miesiaca mies m month"
-  :week  | :completed => "tygodnie tygodni weeks"
-  :week  | :running   => "tygodniu"
-  :week  | :either    => "tydzien tygodnia tyg week"
-  :day   | :completed => "dni days"
-  :day   | :running   => "dniu"
-  :day   | :either    => "dzien dnia d day"
-}
-
-// With any number but 1, these make it an ordinal: "70 rok" is the 70th year.
-const singular_units =
-  "rok roku wiosnie miesiac miesiaca miesiacu tydzien tygodnia tygodniu dzien dnia dniu"
-
-// These stand for a singular or a plural alike.
-const shortened_units = "mies m tyg d"
-
-// These mean "having completed", whatever follows them.
-const finished_words = "przezy- ukonczy-"
-pub const lived_words = "{finished_words} zyl zyla zyli zylo majac liczac lived aged vixit"
-pub const ordinal_suffixes = "ty tym ym im szym gim cim mym ej tej go ego st nd rd th"
-
-// Before the amount these mean "lived" and "at the age of". Later on, they mean "of life".
-const life_words = "z wieku"
-
-// Any word that isn't known, such as "około" (about), makes the age unreadable.
-const fillers = "w we i zm zmar- umar- ciu miu tu ch aetatis suae died at in and the of age his her"
 
 type Scan {
   terms: List<Text> = [],
@@ -97,7 +67,9 @@ fn Scan.may_be_begun(self) -> Bool {
 
 // Without their "w", "1 roku" and "3 mies. życia" may as well have come after "po" (after).
 fn Scan.may_be_complete(self) -> Bool {
-  @stated.is_empty() and not @has("w we") and (@has(shortened_units) or @numbers.any(could_be_one))
+  @stated.is_empty()
+    and not @has(in_words)
+    and (@has(shortened_units) or @numbers.any(could_be_one))
 }
 
 fn Scan.has(self, entries: Str) -> Bool { @terms.any(term => is_among(term, entries)) }
@@ -112,7 +84,7 @@ fn agreed(signs: [Counting]) -> Counting {
 // Returns false if the term isn't understood.
 fn Scan.add(edit self, term: Str) -> Bool {
   before = @terms.last() else ""
-  is_after_in = is_among(before, "w we")
+  is_after_in = is_among(before, in_words)
   if number_word(term) is some(word) {
     if is_after_in { @has_in = true }
     @spell(word)
@@ -130,18 +102,18 @@ fn Scan.add(edit self, term: Str) -> Bool {
     @implied.push(counting)
   } else if is_among(term, lived_words) {
     @stated.push(:completed)
-  } else if is_among(term, life_words) and @numbers.is_empty() and @units.is_empty() {
+  } else if is_among(term, two_way_words) and @numbers.is_empty() and @units.is_empty() {
     @stated.push(:completed)
 
     // On its own, "wieku 70" may also be "the 70th year of his age".
     if term == "wieku" and not is_after_in { @is_of_life = true }
   } else if is_among(term, ordinal_suffixes) {
     @stated.push(:running)
-  } else if is_among(term, "zycia swego {life_words}") {
+  } else if is_among(term, marked_life_words) {
     @implied.push(:running)
     @is_of_life = true
   } else {
-    return is_among(term, fillers)
+    return is_among(term, age_fillers)
   }
 
   true
@@ -157,14 +129,4 @@ fn Scan.spell(edit self, word: NumberWord) {
   @numbers.push("{value}")
   @spelled = value
   if word.is_ordinal { @stated.push(:running) }
-}
-
-pub fn unit_named(term: Str) -> (Unit, Counting)? {
-  for unit in Unit.all {
-    for counting in Counting.all {
-      if is_among(term, unit_words(unit, counting)) { return (unit, counting) }
-    }
-  }
-
-  none
 }

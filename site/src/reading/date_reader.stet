@@ -5,6 +5,7 @@ import ../dates/calendar { Day, Month, date_of, first_day, month_in }
 import ../dates/day_set { DaySet, Span }
 import ../dates/old_style
 import ./months { every_month, month_names, months_for }
+import ./vocabulary { born_words, date_fillers, words_before_a_day, words_before_a_year }
 import ./words { Word, could_be_among, could_spell, is_among, is_number }
 import ./worn { could_be }
 
@@ -13,13 +14,6 @@ pub const latest_year = 2099
 
 // `meaning` tells the volunteer how the date was understood.
 pub data DateReading { days: DaySet, meaning: Text }
-
-// These say nothing about which day it was. Any other word, such as "około" (about) or "przed"
-// (before), makes the date unreadable, since passing over it would leave out possible dates.
-const fillers = """
-  ur urodz- zm zmar- um umar- zgin- poleg- d dn dnia dniu w we r rok roku go ego się się?
-  natus nata obiit anno die born died on in of the st nd rd th
-  """
 
 // The parts as they're carved, where a missing one is empty.
 data Parts { day: Text = "", month: Text = "", year: Text = "" }
@@ -51,7 +45,7 @@ fn parts_in(text: Str) -> Parts? {
 }
 
 fn without_fillers(terms: [Text]) -> List<Text> {
-  terms.filter(term => not is_among(term, fillers))
+  terms.filter(term => not is_among(term, date_fillers))
 }
 
 // One day in the old style and then in the new, as in "3/15 maja 1890" and "25 V (6 VI) 1890".
@@ -179,13 +173,9 @@ fn date_terms(text: Str) -> List<Text> {
 fn is_reflexive(term: Str, word: Word, before: Str) -> Bool {
   if not could_spell(term, "sie") { return false }
   has_tail = unicode.name_key(word.text).ends_with("ę")
-  may_have_lost_tail = term.ends_with("?") and is_among(before, "ur urodz-")
+  may_have_lost_tail = term.ends_with("?") and is_among(before, born_words)
   has_tail or may_have_lost_tail or could_spell(before.first_bytes(7), "urodzil")
 }
-
-// A worn "się" is here because it may have been the month.
-const words_before_a_day = "d dn dnia dniu die on the się?"
-const words_before_a_year = "r rok roku anno"
 
 // One number before a year is the month, as in "3.1912", unless the words around it suggest a day
 // whose month is missing or was passed over, as in "dnia 3 1912", "3-go 1912" and "3 st. 1912". In
@@ -211,7 +201,9 @@ fn could_be_cut_elsewhere(parts: Parts, text: Str) -> Bool {
 }
 
 // What's left of "poległ" may spell the start of "październik".
-fn could_be_a_filler(month: Str) -> Bool { not is_number(month) and could_be_among(month, fillers) }
+fn could_be_a_filler(month: Str) -> Bool {
+  not is_number(month) and could_be_among(month, date_fillers)
+}
 
 // Signs may stand for something that's missing, as in "3.–.1912" and "3 V 19—".
 fn has_gap(parts: Parts, text: Str) -> Bool {

@@ -40,6 +40,12 @@ const ordinal_endings = ["", "y", "a", "m", "ym", "ej", "ego"]
 // How every number's words begin, as a list for `is_among`.
 pub const number_stems = Spelling.all.map(it => Text("{it.cardinals} {it.stem}-")).join(" ")
 
+// Numbers that the page can't read. Leaving one out would leave a smaller number that it can.
+pub const other_numbers = """
+  pol poltor- cwierc kilk- pare paru tysiac- osmset- dziewiecset- osmdzies- osmiudzies- siedmdzies-
+  siedmiudzies- half ½ ¼ ¾
+  """
+
 pub fn number_word(term: Str) -> NumberWord? {
   for spelling in Spelling.all {
     if term == spelling.name or is_among(term, spelling.cardinals) {

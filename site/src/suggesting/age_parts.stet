@@ -1,11 +1,14 @@
 // Finds how far the words of an age run, whether or not they can be read.
 import ../dates/ages { Unit }
-import ../reading/age_phrase { lived_words, unit_named }
+import ../reading/vocabulary {
+  age_announcers, age_openers, amount_hedges, and_words, calendar_day_units, english_age_words,
+  hedges, leading_hedges, links, lived_to_stem, lived_words, sum_words, unit_named,
+}
 import ../reading/words { could_begin }
 import ./amounts { is_life_word, is_short_number, is_suffix, is_year, unit_after }
 import ./date_parts { date_part_from }
+import ./roles { could_be_unit }
 import ./tokens { Stretch, Token, Tokens }
-import ./vocabulary { amount_hedges, could_be_unit, hedges, leading_hedges, links }
 
 // What's been seen of an age. `last` is the last token that's surely part of it, and
 // `unit` is the last one that's legible.
@@ -20,7 +23,7 @@ pub fn age_from(tokens: Tokens, first: Int, given_names: Set<Int>) -> Stretch? {
 
   // The last word of "dożył sędziwego wieku" doesn't begin an age on the next line.
   is_last_word = is_life_word(tokens.at(first)) and tokens.begins_line(first + 1)
-  if is_last_word and tokens.at(first - 2).is_among("dozy-") { return none }
+  if is_last_word and tokens.at(first - 2).is_among(lived_to_stem) { return none }
   var scan = Scan { first, last: first - 1 }, age: Stretch? = none
   for at in first..tokens.all.size {
     if at <= scan.last { continue }
@@ -41,7 +44,7 @@ pub fn age_from(tokens: Tokens, first: Int, given_names: Set<Int>) -> Stretch? {
 
 fn Scan.is_whole(self) -> Bool { @numbers > 0 and @numbers == @units }
 
-fn opens_age(token: Token) -> Bool { token.role == :lived or token.is_among("w we at in") }
+fn opens_age(token: Token) -> Bool { token.role == :lived or token.is_among(age_openers) }
 
 // Returns false if the token isn't one that an age is made of.
 fn Scan.add(edit self, tokens: Tokens, at: Int) -> Bool {
@@ -95,7 +98,7 @@ fn Scan.add_unknown(edit self, tokens: Tokens, at: Int, given_names: Set<Int>) -
   may_go_on = if has_begun {
     not @is_whole() or not tokens.begins_line(at) or tokens.at(at - 1).is_among(links)
   } else {
-    at == @first and tokens.at(at + 1).is_among("i and bez") and not is_unknown(tokens.at(at + 2))
+    at == @first and tokens.at(at + 1).is_among(sum_words) and not is_unknown(tokens.at(at + 2))
   }
 
   is_last_unit = 0 < @units < @numbers and follows_count(tokens, at) and not tokens.begins_line(at)
@@ -176,7 +179,7 @@ fn Scan.passes(self, tokens: Tokens, at: Int) -> Bool {
   token.role is :hedge | :worn
     or is_life_word(token)
     or token.is_among(links)
-    or (at > @first and token.is_among("the age of his her"))
+    or (at > @first and token.is_among(english_age_words))
     or (token.role == :plain and token.is_word() and @bridges(tokens, at))
 }
 
@@ -201,16 +204,14 @@ fn Scan.bridges(self, tokens: Tokens, at: Int) -> Bool {
   tokens.all[@first..at].any(announces_age) or (at > @first and next.role == :spelled)
 }
 
-fn announces_age(token: Token) -> Bool {
-  token.role == :lived or token.is_among("wieku dozy- ukoncze- niecal-")
-}
+fn announces_age(token: Token) -> Bool { token.role == :lived or token.is_among(age_announcers) }
 
 // Whether a date begins here, as it does at the "dnia" of "żył lat 70 dnia 3 V 1912".
 fn Scan.meets_date(self, tokens: Tokens, at: Int, given_names: Set<Int>) -> Bool {
   token = tokens.at(at)
   if token.role is not :number | :spelled | :unit | :worn { return false }
   is_due = @numbers > @units and unit_after(tokens, at) is not none
-  if is_due and not token.is_among("d dnia") { return false }
+  if is_due and not token.is_among(calendar_day_units) { return false }
   date = date_part_from(tokens, at, given_names) else return false
   if not date.is_sure(tokens) { return false }
 
@@ -228,7 +229,7 @@ fn Scan.meets_another(self, tokens: Tokens, at: Int, given_names: Set<Int>) -> B
   (last, token) = (tokens.at(@last), tokens.at(at))
   if not @is_whole() or token.role is not :number | :spelled | :unit { return false }
   between = tokens.all[@last + 1..at]
-  if between.any(it => it.is_among(links) and not it.is_among("i and")) { return false }
+  if between.any(it => it.is_among(links) and not it.is_among(and_words)) { return false }
   if between.all(it => it.is_among(links) or it.role == :hedge) {
     is_tied = between.any(it => it.is_among(links))
       or last.is_before_dash()

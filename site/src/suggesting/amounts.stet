@@ -1,9 +1,12 @@
 // Tells a number that counts an age, as in "70 lat", from one that's part of a date.
-import ../reading/age_phrase { ordinal_suffixes }
 import ../reading/months { months_for }
+import ../reading/vocabulary {
+  calendar_units, calendar_year_units, day_openers, in_words, life_words, links, not_quite_stem,
+  number_suffixes, two_way_words, words_before_a_count, words_between_years, year_words,
+}
 import ../reading/words { could_be_among, could_begin }
+import ./roles { could_be_unit }
 import ./tokens { Token, Tokens }
-import ./vocabulary { could_be_unit, day_words, life_words, links }
 
 // A doubtful year such as "1912?" counts too.
 pub fn is_year(token: Token) -> Bool {
@@ -20,10 +23,8 @@ pub fn is_life_word(token: Token) -> Bool {
 
 // "Niecały rok" is an age with no number, and casts no doubt on a date beside it.
 pub fn is_nearly_a_unit(tokens: Tokens, at: Int) -> Bool {
-  tokens.at(at).is_among("niecal-") and tokens.at(at + 1).role == :unit
+  tokens.at(at).is_among(not_quite_stem) and tokens.at(at + 1).role == :unit
 }
-
-const number_endings = "{ordinal_suffixes} ciu miu tu ch"
 
 // The "tym" of "70-tym" or of "70tym".
 pub fn is_suffix(tokens: Tokens, at: Int) -> Bool {
@@ -32,7 +33,7 @@ pub fn is_suffix(tokens: Tokens, at: Int) -> Bool {
     or (number.is_before_dash() and number.signs[0].end == token.passage.start)
   number.role == :number
     and token.role == :plain
-    and (is_attached or (token.is_among(number_endings) and tokens.at(at + 1).role == :unit))
+    and (is_attached or (token.is_among(number_suffixes) and tokens.at(at + 1).role == :unit))
 }
 
 // Where the unit is that follows a number, or a row of them such as "70–75" or "1 i pół".
@@ -60,15 +61,14 @@ fn is_worn_unit(tokens: Tokens, at: Int) -> Bool {
     and (after.line != token.line or after.role is not :month | :number)
 }
 
-// These units are words of a date too.
-const calendar_units = "r roku d dnia dniu m miesiaca"
-
 pub fn begins_amount(tokens: Tokens, at: Int) -> Bool {
   unit_at = unit_after(tokens, at) else return false
   if is_short_year(tokens, at) { return false }
   (before, unit, after) = (tokens.at(at - 1), tokens.at(unit_at), tokens.at(unit_at + 1))
-  if unit.is_among(day_words) and after.role == :month and after.term != "i" { return false }
-  if before.role == :lived or before.is_among("w we wieku") or is_life_word(after) { return true }
+  if unit.is_among(day_openers) and after.role == :month and after.term != "i" { return false }
+  if before.role == :lived or before.is_among(words_before_a_count) or is_life_word(after) {
+    return true
+  }
 
   // "2 i pół roku" has nothing to do with January, even if it's worn.
   end = tokens.at(unit_at - 1)
@@ -77,7 +77,9 @@ pub fn begins_amount(tokens: Tokens, at: Int) -> Bool {
   }
 
   // A "70 r." that ends its line is no month, and it's a year only if a month comes before it.
-  if unit.is_among("r roku") and tokens.begins_line(unit_at + 1) and tokens.begins_line(at) {
+  if unit.is_among(calendar_year_units)
+      and tokens.begins_line(unit_at + 1)
+      and tokens.begins_line(at) {
     return not is_short_number(before) and before.role is not :month | :worn
   }
 
@@ -98,8 +100,6 @@ pub fn could_be_link(token: Token) -> Bool {
 pub fn is_before_tie(token: Token) -> Bool {
   token.is_before_dash() or token.signs.any(sign => sign.text is "/" | "(" | "[")
 }
-
-const year_words = "r rok roku"
 
 // The "45" of "1939–45 r." and the "12" of "1911 lub 12", but not one that says it's an age.
 pub fn is_short_year(tokens: Tokens, at: Int) -> Bool {
@@ -131,16 +131,17 @@ fn could_be_unread_unit(tokens: Tokens, at: Int) -> Bool {
 // A "w" needs a link before it, since "1912 – w 45 r." is an age and "1911 lub w 12 r." isn't.
 fn is_tied_to_year(tokens: Tokens, at: Int) -> Bool {
   year_at = tokens.all[..at].find_last_where(
-    it => it.role is not :hedge | :worn and not it.is_among("{links} {year_words} w we")
+    it => it.role is not :hedge | :worn and not it.is_among(words_between_years)
   ) else return false
   from_year = tokens.all[year_at..at]
   is_year(from_year[0])
     and (from_year.any(could_be_link)
-      or (from_year.any(is_before_tie) and not from_year.any(it => it.is_among("w we"))))
+      or (from_year.any(is_before_tie) and not from_year.any(it => it.is_among(in_words))))
 }
 
 // The "ż." of "45 r. ż.", but not that of "ż. l. 70", which begins another age.
 fn says_of_life(tokens: Tokens, at: Int) -> Bool {
   token = tokens.at(at)
-  is_life_word(token) and not (token.is_among("z wieku") and unit_after(tokens, at + 1) is not none)
+  is_life_word(token)
+    and not (token.is_among(two_way_words) and unit_after(tokens, at + 1) is not none)
 }

@@ -1,4 +1,5 @@
 // Finds the dates and ages on a stone, and which dates are births and deaths.
+import ../reading/vocabulary { abbreviations, born_verbs, leading_hedges, links, range_words }
 import ../reading/words { could_spell }
 import ../records/stone { Kind, Passage }
 import ./age_parts { age_from }
@@ -7,7 +8,6 @@ import ./date_parts {
   DatePart, begins_old_style, date_part_from, gap_after, gap_before, opens_date,
 }
 import ./tokens { Stretch, Tokens }
-import ./vocabulary { leading_hedges, links }
 
 // A date has no kind until a sign or a dash gives it one.
 pub data CluePhrase { stretch: Stretch, passage: Passage, kind: Kind? }
@@ -89,8 +89,7 @@ fn is_pair(first: DatePart, second: DatePart, tokens: Tokens) -> Bool {
 fn is_one_range(first: DatePart, second: DatePart, tokens: Tokens, after_earlier: Int?) -> Bool {
   sign_at = first.stretch.first - 1
   sign = tokens.at(sign_at)
-  is_said =
-    tokens.all[first.stretch.first..first.next].any(it => it.is_among("latach miedzy pomiedzy"))
+  is_said = tokens.all[first.stretch.first..first.next].any(it => it.is_among(range_words))
   match sign.role {
     :born => is_said or tokens.at(second.next).role == :died
     :died => is_said or sign.is_word() or after_earlier == sign_at
@@ -125,7 +124,7 @@ fn widened(found: Found, tokens: Tokens, limit: Int) -> CluePhrase {
   var stretch = found.stretch
 
   // Only "urodził" tells the reader that "sie" isn't August.
-  is_after_sign = tokens.at(stretch.first - 1).is_among("ur urodzil urodzila")
+  is_after_sign = tokens.at(stretch.first - 1).is_among(born_verbs)
   if is_after_sign and could_spell(tokens.at(stretch.first).term, "sie") { stretch.first -= 1 }
 
   // "zm. przed wojną 1914" needn't be in 1914.
@@ -174,7 +173,7 @@ fn end_of(stretch: Stretch, tokens: Tokens) -> Size? {
   if last.signs.first() is some(sign) {
     if sign.text == "]" { return sign.end }
     is_shortened =
-      last.is_among("r z l m d mies tyg") or (last.role != :number and could_spell(last.term, "st"))
+      last.is_among(abbreviations) or (last.role != :number and could_spell(last.term, "st"))
     if sign.text == "." and is_shortened { return sign.end }
   }
 

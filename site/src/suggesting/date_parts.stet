@@ -1,8 +1,11 @@
 // Finds how far the words of a date run, whether or not they can be read.
+import ../reading/vocabulary {
+  date_openers, day_openers, first_life_words, inner_date_words, links, old_words, style_words,
+  year_words,
+}
 import ../reading/words { Word, could_be_among, is_among }
 import ./amounts { begins_amount, is_nearly_a_unit, is_short_number, is_short_year, is_year }
 import ./tokens { Stretch, Token, Tokens, is_dash }
-import ./vocabulary { day_words, links }
 
 // A date's words, as far as its year. `next` is the token after it, and after any closing "r." or
 // words about the old style.
@@ -14,11 +17,7 @@ pub data DatePart {
   has_year: Bool = false,
 }
 
-// These are marked with the date, since "3 1912" is March but "dnia 3 1912" isn't.
-const opening_words = "{day_words} w we r rok roku rokiem latach anno on in the"
-const inner_words = "{links} go ego st nd rd th of m miesiaca"
-
-pub fn opens_date(token: Token) -> Bool { token.role == :hedge or token.is_among(opening_words) }
+pub fn opens_date(token: Token) -> Bool { token.role == :hedge or token.is_among(date_openers) }
 
 // `given_names` has the places of the tokens that are known as given names.
 pub fn date_part_from(tokens: Tokens, first: Int, given_names: Set<Int>) -> DatePart? {
@@ -30,7 +29,7 @@ pub fn date_part_from(tokens: Tokens, first: Int, given_names: Set<Int>) -> Date
     is_month = token.role == :month and is_month_here(tokens, at, part, given_names.has(at))
     is_spelled_day = token.role == :spelled
       and tokens.at(
-        tokens.skip(at, it => it.role == :spelled or it.is_among(day_words))
+        tokens.skip(at, it => it.role == :spelled or it.is_among(day_openers))
       ).role is :month | :worn
     if is_month or is_spelled_day or token.role is :number | :worn {
       if begins_amount(tokens, at) { break }
@@ -56,7 +55,7 @@ pub fn date_part_from(tokens: Tokens, first: Int, given_names: Set<Int>) -> Date
 
 // "St. st." or "starego stylu", but not the "st." of "st. sierżant".
 pub fn begins_old_style(tokens: Tokens, at: Int) -> Bool {
-  [(at, "st star starego"), (at + 1, "st styl stylu")].all(((place, spellings)) => {
+  [(at, old_words), (at + 1, style_words)].all(((place, spellings)) => {
     token = tokens.at(place)
     token.role != :number and could_be_among(token.term, spellings)
   })
@@ -96,7 +95,7 @@ fn is_month_here(tokens: Tokens, at: Int, part: DatePart, is_given_name: Bool) -
 // Whether a date goes on past a word that's no number or month.
 fn is_inside(tokens: Tokens, at: Int, part: DatePart, given_names: Set<Int>) -> Bool {
   (before, token) = (tokens.at(at - 1), tokens.at(at))
-  if opens_date(token) or token.is_among(inner_words) { return true }
+  if opens_date(token) or token.is_among(inner_date_words) { return true }
 
   // Stars may stand for what's missing, as in "3.*.1912".
   if token.term == "*" {
@@ -126,7 +125,10 @@ fn is_carved_again(tokens: Tokens, year_at: Int) -> Bool {
   if not is_before_half(tokens.at(end)) or begins_old_style(tokens, end + 1) { return false }
   day_at = tokens.skip(end + 1, opens_date)
   other_at = tokens.skip(day_at, it => {
-    is_short_number(it) or it.role is :month | :worn or opens_date(it) or it.is_among(inner_words)
+    is_short_number(it)
+      or it.role is :month | :worn
+      or opens_date(it)
+      or it.is_among(inner_date_words)
   })
 
   (year, other) = (tokens.at(year_at), tokens.at(other_at))
@@ -165,8 +167,8 @@ fn is_closing(tokens: Tokens, at: Int) -> Bool {
   if token.passage == tokens.at(at - 1).passage { return true }
   begins_age = after.line == token.line
     and ((token.term == "rok" and after.term == "i")
-      or (tokens.begins_line(at) and after.is_among("z zycia wieku")))
-  token.is_among("r rok roku") and not begins_age
+      or (tokens.begins_line(at) and after.is_among(first_life_words)))
+  token.is_among(year_words) and not begins_age
 }
 
 // Whether this can only be a date, and not a part of an age or a stray number.
@@ -197,7 +199,7 @@ fn DatePart.is_double(self, tokens: Tokens) -> Bool {
 // Whether it begins as "dnia 3" does, which could otherwise be an age of three days.
 pub fn DatePart.names_a_day(self, tokens: Tokens) -> Bool {
   tokens.all[@stretch.first..tokens.skip(@stretch.first, opens_date)].any(
-    it => it.is_among(day_words)
+    it => it.is_among(day_openers)
   )
 }
 

@@ -2,7 +2,7 @@
 import unicode
 import ../reading/words { Word, is_among, terms_in, words_of }
 import ../records/stone { Passage }
-import ./vocabulary { Role, could_be_clue_word, has_known_stem, role_of }
+import ./roles { Role, could_be_clue_word, has_known_stem, role_of }
 
 // A word, or a sign that means something, such as "†". "1912r" gives two, with the same passage.
 pub data Token {

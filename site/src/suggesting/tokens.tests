@@ -1,10 +1,10 @@
-import ./vocabulary
+import ./roles { clue_words }
 
-fn roles(inscription: Str) -> Text {
+fn roles_in(inscription: Str) -> Text {
   Tokens(inscription).all.map(token => Text("{token.term}:{token.role.name}")).join(" ")
 }
 
-test roles {
+test roles_in {
   ""                          => ""
   "ZM. ok. 3 V 19?2r."        => "zm:died ok:hedge 3:number v:month 19?2:number r:unit"
   "żył lat pięć i pół"        => "zyl:lived lat:unit piec:spelled i:month pol:spelled"
@@ -26,7 +26,7 @@ test "no text makes it panic" (text: Text) { _ = Tokens(text) }
 
 // Every word that the page knows, with an ending for each that it knows by its stem.
 const known_words =
-  vocabulary.clue_words.replace("-", "y").replace("_", " ").words().list().map(it => Text(it))
+  clue_words.replace("-", "y").replace("_", " ").words().list().map(it => Text(it))
 
 test "no known word swallows a name, a sign or a number after it" {
   for word in known_words {
@@ -39,6 +39,6 @@ test "no known word swallows a name, a sign or a number after it" {
 }
 
 test "a word that's known by its stem may still be broken" {
-  expect roles(each("dożyw-\nszy", "DOŻYW-\nSZY", "do-\nżywszy")) == "dozywszy:hedge"
-  expect roles("prze-\nżywszy – Anna") == "przezywszy:lived anna:plain"
+  expect roles_in(each("dożyw-\nszy", "DOŻYW-\nSZY", "do-\nżywszy")) == "dozywszy:hedge"
+  expect roles_in("prze-\nżywszy – Anna") == "przezywszy:lived anna:plain"
 }
