@@ -14,8 +14,7 @@ import ./tokens { Stretch, Token, Tokens }
 // `unit` is the last one that's legible.
 data Scan { first: Int, last: Int, numbers: Int = 0, units: Int = 0, unit: Unit? = none }
 
-// `given_names` has the places of the tokens that are known as given names.
-pub fn age_from(tokens: Tokens, first: Int, given_names: Set<Int>) -> Stretch? {
+pub fn age_from(tokens: Tokens, first: Int) -> Stretch? {
   if tokens.at(first).is_among(links) { return none }
 
   // The first of "Żyła żył lat 70" is a surname.
@@ -27,11 +26,11 @@ pub fn age_from(tokens: Tokens, first: Int, given_names: Set<Int>) -> Stretch? {
   var scan = Scan { first, last: first - 1 }, age: Stretch? = none
   for at in first..tokens.all.size {
     if at <= scan.last { continue }
-    if scan.meets_date(tokens, at, given_names) { break }
-    if scan.meets_another(tokens, at, given_names) { break }
+    if scan.meets_date(tokens, at) { break }
+    if scan.meets_another(tokens, at) { break }
     if not scan.add(tokens, at) {
-      if given_names.has(at) { break }
-      if not scan.add_unknown(tokens, at, given_names) and not scan.passes(tokens, at) { break }
+      if tokens.at(at).is_known_name { break }
+      if not scan.add_unknown(tokens, at) and not scan.passes(tokens, at) { break }
     }
 
     if scan.last >= at and scan.numbers > 0 and scan.units > 0 {
@@ -92,7 +91,7 @@ fn is_unknown(token: Token) -> Bool {
 
 // Takes a word that isn't known, and all up to the next amount's unit, as in "2 latka i 3 dni". Or
 // else it may be the last unit, as in "2 lata i 3 niedziele". Returns false if it's neither.
-fn Scan.add_unknown(edit self, tokens: Tokens, at: Int, given_names: Set<Int>) -> Bool {
+fn Scan.add_unknown(edit self, tokens: Tokens, at: Int) -> Bool {
   if not is_unknown(tokens.at(at)) { return false }
   has_begun = @numbers > 0 or @unit == :year or tokens.all[@first..at].any(announces_age)
   may_go_on = if has_begun {
@@ -102,7 +101,7 @@ fn Scan.add_unknown(edit self, tokens: Tokens, at: Int, given_names: Set<Int>) -
   }
 
   is_last_unit = 0 < @units < @numbers and follows_count(tokens, at) and not tokens.begins_line(at)
-  if may_go_on and @unit_beyond(tokens, at, given_names) is some(unit_at) {
+  if may_go_on and @unit_beyond(tokens, at) is some(unit_at) {
     @last = unit_at
     @unit = unit_named(tokens.at(unit_at).term).map(((unit, _)) => unit)
   } else if is_last_unit {
@@ -123,18 +122,18 @@ const longest_reach = 12
 
 // Where the next unit is, past at most two unknown words in a row, if the age goes on to it. That
 // takes a smaller unit, or a link after an unfinished amount, as in "2 latka lub 3 lata".
-fn Scan.unit_beyond(self, tokens: Tokens, from: Int, given_names: Set<Int>) -> Int? {
+fn Scan.unit_beyond(self, tokens: Tokens, from: Int) -> Int? {
   var unknown = 0, is_joined = false
   for at in from..min(from + longest_reach, tokens.all.size) {
     token = tokens.at(at)
     unknown = if is_unknown(token) { unknown + 1 } else { 0 }
-    if unknown > 2 or given_names.has(at) { return none }
+    if unknown > 2 or token.is_known_name { return none }
     is_worn_after_count =
       token.role == :worn and follows_count(tokens, at) and could_be_unit(token.term)
     if token.role == :unit or is_worn_after_count {
       is_smaller =
         unit_named(token.term) is not some((unit, _)) or Int(unit) > Int(@unit else :year)
-      if (is_smaller or is_joined) and is_of_amount(tokens, at, given_names) { return at }
+      if (is_smaller or is_joined) and is_of_amount(tokens, at) { return at }
       return none
     }
 
@@ -149,13 +148,13 @@ fn Scan.unit_beyond(self, tokens: Tokens, from: Int, given_names: Set<Int>) -> I
 }
 
 // Whether a unit counts something, which the "D." of "D.O.M." and the "dnia" of a date don't.
-fn is_of_amount(tokens: Tokens, unit_at: Int, given_names: Set<Int>) -> Bool {
+fn is_of_amount(tokens: Tokens, unit_at: Int) -> Bool {
   is_counted = follows_count(tokens, unit_at)
     or is_count(tokens.at(unit_at + 1))
     or tokens.at(unit_at - 1).is_among(links)
   is_counted
     and not [unit_at - 1, unit_at].any(
-      at => date_part_from(tokens, at, given_names) is some(date) and date.is_sure(tokens)
+      at => date_part_from(tokens, at) is some(date) and date.is_sure(tokens)
     )
 }
 
@@ -207,12 +206,12 @@ fn Scan.bridges(self, tokens: Tokens, at: Int) -> Bool {
 fn announces_age(token: Token) -> Bool { token.role == :lived or token.is_among(age_announcers) }
 
 // Whether a date begins here, as it does at the "dnia" of "żył lat 70 dnia 3 V 1912".
-fn Scan.meets_date(self, tokens: Tokens, at: Int, given_names: Set<Int>) -> Bool {
+fn Scan.meets_date(self, tokens: Tokens, at: Int) -> Bool {
   token = tokens.at(at)
   if token.role is not :number | :spelled | :unit | :worn { return false }
   is_due = @numbers > @units and unit_after(tokens, at) is not none
   if is_due and not token.is_among(calendar_day_units) { return false }
-  date = date_part_from(tokens, at, given_names) else return false
+  date = date_part_from(tokens, at) else return false
   if not date.is_sure(tokens) { return false }
 
   // A unit keeps the number that it's waiting for, unless a full date needs it.
@@ -225,7 +224,7 @@ fn Scan.meets_date(self, tokens: Tokens, at: Int, given_names: Set<Int>) -> Bool
 }
 
 // Whether another age begins here, or a stray number. One with a smaller unit is more of this one.
-fn Scan.meets_another(self, tokens: Tokens, at: Int, given_names: Set<Int>) -> Bool {
+fn Scan.meets_another(self, tokens: Tokens, at: Int) -> Bool {
   (last, token) = (tokens.at(@last), tokens.at(at))
   if not @is_whole() or token.role is not :number | :spelled | :unit { return false }
   between = tokens.all[@last + 1..at]
@@ -238,7 +237,7 @@ fn Scan.meets_another(self, tokens: Tokens, at: Int, given_names: Set<Int>) -> B
     if is_tied or token.line == last.line { return false }
   }
 
-  next_at = unit_after(tokens, at) else @unit_beyond(tokens, at, given_names) else return true
+  next_at = unit_after(tokens, at) else @unit_beyond(tokens, at) else return true
   (next_unit, _) = unit_named(tokens.at(next_at).term) else return false
   @unit is some(unit) and Int(next_unit) <= Int(unit)
 }

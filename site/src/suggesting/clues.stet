@@ -12,12 +12,12 @@ import ./tokens { Stretch, Tokens }
 // A date has no kind until a sign or a dash gives it one.
 pub data CluePhrase { stretch: Stretch, passage: Passage, kind: Kind? }
 
-pub fn clues_in(tokens: Tokens, given_names: Set<Int>) -> List<CluePhrase> {
+pub fn clues_in(tokens: Tokens) -> List<CluePhrase> {
   var parts = List<DatePart>(), ages = List<Found>(), at = 0
   while at < tokens.all.size {
-    date = date_part_from(tokens, at, given_names)
+    date = date_part_from(tokens, at)
     is_sure = date is some(part) and (part.is_sure(tokens) or part.names_a_day(tokens))
-    if not is_sure and age_from(tokens, at, given_names) is some(stretch) {
+    if not is_sure and age_from(tokens, at) is some(stretch) {
       at = stretch.last + 1
       ages.push(Found { stretch, next: at, kind: :age })
     } else if date is some(part) {

@@ -1,18 +1,15 @@
 // Which dates are births and deaths, and where a date ends and an age begins.
 import ../reading/words { words_of }
+import ./given_names { spelling_of }
 
 // Jan and Maja are the only names here.
 pub fn clues_of(inscription: Str) -> List<(Kind, Text)> {
-  tokens = Tokens(inscription)
-  known = Set.of(
-    List.filled_by(tokens.all.size, at => Int(at)).filter(at => tokens.at(at).is_among("jan maja"))
-  )
-  phrases = clues_in(tokens, known)
+  tokens = Tokens(inscription, word => spelling_of(word) is "jan" | "maja")
+  phrases = clues_in(tokens)
   var names = Set<Int>()
-  for at in known {
-    if not phrases.any(phrase => phrase.stretch.first <= at <= phrase.stretch.last) {
-      names.add(at)
-    }
+  for at, token in tokens.all {
+    is_in_clue = phrases.any(phrase => phrase.stretch.first <= at <= phrase.stretch.last)
+    if token.is_known_name and not is_in_clue { names.add(at) }
   }
 
   with_signs(phrases, tokens, names).filter_map(

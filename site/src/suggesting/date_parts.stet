@@ -19,14 +19,13 @@ pub data DatePart {
 
 pub fn opens_date(token: Token) -> Bool { token.role == :hedge or token.is_among(date_openers) }
 
-// `given_names` has the places of the tokens that are known as given names.
-pub fn date_part_from(tokens: Tokens, first: Int, given_names: Set<Int>) -> DatePart? {
+pub fn date_part_from(tokens: Tokens, first: Int) -> DatePart? {
   if is_nearly_a_unit(tokens, first) or is_nearly_a_unit(tokens, first - 1) { return none }
   start = tokens.skip(first, opens_date)
   var part = DatePart { stretch: Stretch { first, last: start - 1 } }
   for at in start..tokens.all.size {
     token = tokens.at(at)
-    is_month = token.role == :month and is_month_here(tokens, at, part, given_names.has(at))
+    is_month = token.role == :month and is_month_here(tokens, at, part)
     is_spelled_day = token.role == :spelled
       and tokens.at(
         tokens.skip(at, it => it.role == :spelled or it.is_among(day_openers))
@@ -42,7 +41,7 @@ pub fn date_part_from(tokens: Tokens, first: Int, given_names: Set<Int>) -> Date
         part.stretch.last = end_of_year(tokens, at, is_first: at == start)
         break
       }
-    } else if at == start or not is_inside(tokens, at, part, given_names) {
+    } else if at == start or not is_inside(tokens, at, part) {
       break
     }
   }
@@ -62,7 +61,7 @@ pub fn begins_old_style(tokens: Tokens, at: Int) -> Bool {
 }
 
 // Jan, Maja, Lis and the II of "Jan Paweł II" could all pass for months.
-fn is_month_here(tokens: Tokens, at: Int, part: DatePart, is_given_name: Bool) -> Bool {
+fn is_month_here(tokens: Tokens, at: Int, part: DatePart) -> Bool {
   (before, token, after) = (tokens.at(at - 1), tokens.at(at), tokens.at(at + 1))
   is_numeral = token.term.bytes.all(byte => byte is 'i' | 'v' | 'x')
   if token.term == "i" and before.role != :number and not is_year(after) { return false }
@@ -74,14 +73,14 @@ fn is_month_here(tokens: Tokens, at: Int, part: DatePart, is_given_name: Bool) -
   is_first_of_two = tokens.at(other_at).role == :month
     and (other_at > at + 1 or token.is_before_dash() or token.punctuation() == "/")
     and is_year(tokens.at(other_at + 1))
-  if is_first_of_two and not is_given_name { return true }
+  if is_first_of_two and not token.is_known_name { return true }
 
   is_beside_number = after.role == :number and after.line == token.line
   if is_numeral {
     return token.text != "i" and (is_beside_number or before.is_sign())
   }
 
-  if is_given_name and token.term != "maja" { return false }
+  if token.is_known_name and token.term != "maja" { return false }
   if not token.is_capitalized() { return true }
   is_after_day = part.numbers == 1 and not part.has_month
   if is_within {
@@ -89,11 +88,11 @@ fn is_month_here(tokens: Tokens, at: Int, part: DatePart, is_given_name: Bool) -
   }
 
   is_set_off = tokens.begins_line(at) or before.is_before_dash()
-  not is_given_name and (before.is_sign() or (is_set_off and is_beside_number))
+  not token.is_known_name and (before.is_sign() or (is_set_off and is_beside_number))
 }
 
 // Whether a date goes on past a word that's no number or month.
-fn is_inside(tokens: Tokens, at: Int, part: DatePart, given_names: Set<Int>) -> Bool {
+fn is_inside(tokens: Tokens, at: Int, part: DatePart) -> Bool {
   (before, token) = (tokens.at(at - 1), tokens.at(at))
   if opens_date(token) or token.is_among(inner_date_words) { return true }
 
@@ -108,7 +107,7 @@ fn is_inside(tokens: Tokens, at: Int, part: DatePart, given_names: Set<Int>) -> 
   is_between = is_short_number(before) and is_short_number(after) and before.line == token.line
   is_another = part.numbers > 1 and tokens.at(at - 2).role == :plain
   is_near_more = is_year(after) or is_year(tokens.at(at + 2)) or (is_between and not is_another)
-  token.role == :plain and part.numbers > 0 and is_near_more and not given_names.has(at)
+  token.role == :plain and part.numbers > 0 and is_near_more and not token.is_known_name
 }
 
 // With no digit left, "????" is as likely to be "maja", unless a dash sets it apart.

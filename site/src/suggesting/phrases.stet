@@ -17,14 +17,14 @@ pub data Guess { names: List<Name>, phrases: List<Phrase> }
 data Finder { tokens: Tokens, given: Set<Int> = Set(), taken: Set<Int> = Set() }
 
 pub fn guess_at(stone: Stone, known_names: Set<Text>) -> Guess {
-  var finder = Finder { tokens: Tokens(stone.inscription) }
   own_names = Set.of(names_marked_on(stone))
-  known = finder.places(at => {
-    name = spelling_of(finder.tokens.at(at).text)
+  tokens = Tokens(stone.inscription, word => {
+    name = spelling_of(word)
     known_names.has(name) or own_names.has(name)
   })
 
-  clues = clues_in(finder.tokens, Set.of(known))
+  clues = clues_in(tokens)
+  var finder = Finder { tokens }
   for clue in clues { finder.take_up(clue.stretch) }
   var maiden_names = List<Stretch>()
   for at in reverse 0..finder.tokens.all.size {
@@ -36,7 +36,7 @@ pub fn guess_at(stone: Stone, known_names: Set<Text>) -> Guess {
   finder.given = Set.of(finder.places(at => {
     marks = stone.marks.filter(mark => mark.passage.overlaps(finder.tokens.at(at).passage))
     marks.any(mark => mark.kind == :given_name)
-      or (marks.is_empty() and known.has(at) and finder.is_free(at))
+      or (marks.is_empty() and finder.tokens.at(at).is_known_name and finder.is_free(at))
   }))
 
   runs = finder

@@ -10,6 +10,8 @@ pub data Token {
   text: Text = "",
   term: Text = "",
   role: Role = :plain,
+  // Whether it's spelled as a given name is, though it may turn out to be a month, as "Maja" may.
+  is_known_name: Bool = false,
   line: Int = -1,
   // The punctuation between this token and the next.
   signs: List<Word> = [],
@@ -39,18 +41,18 @@ pub data Stretch { first: Int, last: Int }
 // `edge` stands before the first token and after the last, and has the signs that begin the text.
 pub type Tokens { pub readonly all: List<Token>, edge: Token }
 
-pub fn Tokens.new(inscription: Str) -> Tokens {
+pub fn Tokens.new(inscription: Str, is_known_name: fn(Str) -> Bool) -> Tokens {
   var tokens = Tokens { all: [], edge: Token {} }, line = 0, done: Size = 0
   for word in words_of(inscription) {
     line += inscription.bytes[done..word.start].count(byte => byte == '\n')
     done = word.end
-    for term in terms_in(word) { tokens.add(word, term, line) }
+    for term in terms_in(word) { tokens.add(word, term, line, is_known_name) }
   }
 
   tokens
 }
 
-fn Tokens.add(edit self, word: Word, term: Str, line: Int) {
+fn Tokens.add(edit self, word: Word, term: Str, line: Int, is_known_name: fn(Str) -> Bool) {
   passage = Passage { start: word.start, end: word.end }
   var token = Token { passage, text: word.text, term, role: role_of(term), line }
   last = @all.size - 1
@@ -64,6 +66,7 @@ fn Tokens.add(edit self, word: Word, term: Str, line: Int) {
     return
   }
 
+  token.is_known_name = is_known_name(word.text)
   if is_worn_name(token) and not @at(last).is_sign() { token.role = :plain }
   if token.role == :month and unicode.name_key(word.text) == "się" { token.role = :plain }
 

@@ -1,7 +1,9 @@
 import ./roles { clue_words }
 
+fn tokens_of(inscription: Str) -> Tokens { Tokens(inscription, _ => false) }
+
 fn roles_in(inscription: Str) -> Text {
-  Tokens(inscription).all.map(token => Text("{token.term}:{token.role.name}")).join(" ")
+  tokens_of(inscription).all.map(token => Text("{token.term}:{token.role.name}")).join(" ")
 }
 
 test roles_in {
@@ -16,13 +18,13 @@ test roles_in {
 }
 
 test "a token has its line, and the punctuation after it" {
-  tokens = Tokens("(Jan,\n\n1901 r. – 1974)")
+  tokens = tokens_of("(Jan,\n\n1901 r. – 1974)")
   expect tokens.all.map(token => token.line) == [0, 2, 2, 2]
   expect tokens.all.map(token => token.punctuation()) == [",", "", ".–", ")"]
   expect tokens.at(-1).punctuation() == "(" and tokens.at(4).term == ""
 }
 
-test "no text makes it panic" (text: Text) { _ = Tokens(text) }
+test "no text makes it panic" (text: Text) { _ = tokens_of(text) }
 
 // Every word that the page knows, with an ending for each that it knows by its stem.
 const known_words =
@@ -32,7 +34,7 @@ test "no known word swallows a name, a sign or a number after it" {
   for word in known_words {
     for between in [" ", "\n", ", ", " –\n", "-\n"] {
       text: Text = "{word}{between}Anna Kot\nzm. 1920"
-      terms = Tokens(text).all.map(token => token.term)
+      terms = tokens_of(text).all.map(token => token.term)
       expect (text, terms[1..].list()) == (text, ["anna", "kot", "zm", "1920"])
     }
   }
