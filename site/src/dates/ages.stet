@@ -17,12 +17,15 @@ pub data Age { from: Period, until: Period }
 
 pub fn Age.allows(self, life: Life) -> Bool { life.lasted(@from) and not life.lasted(@until) }
 
+// From the largest to the smallest.
 pub table Unit | months: u16 | days: u16 {
   year         | 12          | 0
   month        | 1           | 0
   week         | 0           | 7
   day          | 0           | 1
 }
+
+pub fn Unit.is_smaller_than(self, other: Unit) -> Bool { Int(self) > Int(other) }
 
 pub fn Period.plus(self, count: u16, unit: Unit) -> Period {
   Period { months: @months + count * unit.months, days: @days + count * unit.days }

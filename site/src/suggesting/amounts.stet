@@ -1,8 +1,9 @@
 // Tells a number that counts an age, as in "70 lat", from one that's part of a date.
 import ../reading/months { months_for }
 import ../reading/vocabulary {
-  calendar_units, calendar_year_units, day_openers, in_words, life_words, links, not_quite_stem,
-  number_suffixes, two_way_words, words_before_a_count, words_between_years, year_words,
+  age_openers, calendar_units, calendar_year_units, day_openers, in_words, life_words, links,
+  lived_to_stem, not_quite_stem, number_suffixes, two_way_words, words_before_a_count,
+  words_between_years, year_words,
 }
 import ../reading/words { could_be_among, could_begin }
 import ./roles { could_be_unit }
@@ -15,6 +16,14 @@ pub fn is_year(token: Token) -> Bool {
 
 pub fn is_short_number(token: Token) -> Bool { token.role == :number and not is_year(token) }
 
+pub fn is_count(token: Token) -> Bool { is_short_number(token) or token.role == :spelled }
+
+pub fn follows_count(tokens: Tokens, at: Int) -> Bool {
+  is_count(tokens.at(at - 1)) or is_suffix(tokens, at - 1)
+}
+
+pub fn opens_age(token: Token) -> Bool { token.role == :lived or token.is_among(age_openers) }
+
 // "Ż." is "żył" or "życia", but a "z" with no full stop may begin a maiden name.
 pub fn is_life_word(token: Token) -> Bool {
   token.is_among(life_words)
@@ -24,6 +33,12 @@ pub fn is_life_word(token: Token) -> Bool {
 // "Niecały rok" is an age with no number, and casts no doubt on a date beside it.
 pub fn is_nearly_a_unit(tokens: Tokens, at: Int) -> Bool {
   tokens.at(at).is_among(not_quite_stem) and tokens.at(at + 1).role == :unit
+}
+
+// The "wieku" of "dożył sędziwego wieku", which is a whole age with no number, if it ends its line.
+pub fn ends_numberless_age(tokens: Tokens, at: Int) -> Bool {
+  (verb, noun) = (tokens.at(at - 2), tokens.at(at))
+  tokens.begins_line(at + 1) and is_life_word(noun) and verb.is_among(lived_to_stem)
 }
 
 // The "tym" of "70-tym" or of "70tym".

@@ -1,5 +1,7 @@
 // An inscription as the row of words that suggestions are looked for in.
 import unicode
+import ../dates/ages { Unit }
+import ../reading/vocabulary { unit_named }
 import ../reading/words { Word, is_among, terms_in, words_of }
 import ../records/stone { Passage }
 import ./roles { Role, could_be_clue_word, has_known_stem, role_of }
@@ -21,6 +23,7 @@ pub fn Token.is_among(self, entries: Str) -> Bool { is_among(@term, entries) }
 pub fn Token.is_sign(self) -> Bool { @role is :born | :died }
 pub fn Token.is_word(self) -> Bool { is_word(@text) }
 pub fn Token.has_digit(self) -> Bool { @term.bytes.any(byte => byte.is_digit()) }
+pub fn Token.unit(self) -> Unit? { unit_named(@term).map(((unit, _)) => unit) }
 pub fn Token.punctuation(self) -> Text { @signs.map(sign => sign.text).join("") }
 
 pub fn is_dash(sign: Word) -> Bool { sign.text is "-" | "‐" | "‑" | "‒" | "–" | "—" | "−" }
