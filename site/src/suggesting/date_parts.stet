@@ -15,6 +15,8 @@ pub data DatePart {
   numbers: Int = 0,
   has_month: Bool = false,
   has_year: Bool = false,
+  // Whether two words about the old style follow it. A double date doesn't need them.
+  has_old_style: Bool = false,
 }
 
 pub fn opens_date(token: Token) -> Bool { token.role == :hedge or token.is_among(date_openers) }
@@ -48,12 +50,13 @@ pub fn date_part_from(tokens: Tokens, first: Int) -> DatePart? {
 
   if part.stretch.last < start { return none }
   part.next = part.stretch.last + (if is_closing(tokens, part.stretch.last + 1) { 2 } else { 1 })
-  if begins_old_style(tokens, part.next) and not part.is_double(tokens) { part.next += 2 }
+  part.has_old_style = begins_old_style(tokens, part.next) and not part.is_double(tokens)
+  if part.has_old_style { part.next += 2 }
   part
 }
 
 // "St. st." or "starego stylu", but not the "st." of "st. sierżant".
-pub fn begins_old_style(tokens: Tokens, at: Int) -> Bool {
+fn begins_old_style(tokens: Tokens, at: Int) -> Bool {
   [(at, old_words), (at + 1, style_words)].all(((place, spellings)) => {
     token = tokens.at(place)
     token.role != :number and could_be_among(token.term, spellings)
