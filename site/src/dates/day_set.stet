@@ -104,3 +104,15 @@ pub fn runs_of(numbers: [Int]) -> List<Span> {
 
   DaySet.of(numbers.map(number => Span { first: number, last: number })).spans
 }
+
+// Runs of days of the month, such as the 20th to the 29th, as far as a month has them. It begins on
+// the day `start`, and the next month on `end`, in either calendar.
+pub fn runs_within(start: Int, end: Int, runs: [Span]) -> List<Span> {
+  claim every day: Day {
+    number = day - start + 1
+    result.any(span => span.has(day))
+      == (day < end and runs.any(run => run.first <= number <= run.last))
+  }
+
+  runs.map(run => Span { first: start + run.first - 1, last: min(start + run.last, end) - 1 })
+}

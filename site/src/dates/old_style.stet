@@ -1,7 +1,7 @@
 // The old style, or Julian calendar. Its days have the same numbers as in calendar.stet, so a date
 // in one style can be compared with a date in the other.
 import ./calendar { Day, Month }
-import ./day_set { DaySet, Span }
+import ./day_set { DaySet }
 
 pub fn first_day(month: Month) -> Int {
   // Counting each year from March puts its leap day last.
@@ -35,16 +35,7 @@ pub fn days_within(months: [Month], days: [Int]) -> DaySet {
   }
 
   runs = day_set.runs_of(days)
-  DaySet.of(months.flat_map(month => runs_within(month, runs)))
-}
-
-fn runs_within(month: Month, runs: [Span]) -> List<Span> {
-  claim every day: Day {
-    number = day - first_day(month) + 1
-    result.any(span => span.has(day))
-      == (day < first_day(month + 1) and runs.any(run => run.first <= number <= run.last))
-  }
-
-  (start, end) = (first_day(month), first_day(month + 1))
-  runs.map(run => Span { first: start + run.first - 1, last: min(start + run.last, end) - 1 })
+  DaySet.of(
+    months.flat_map(month => day_set.runs_within(first_day(month), first_day(month + 1), runs))
+  )
 }

@@ -1,8 +1,9 @@
 // Reads a carved date, such as "zm. 3 maja 19?2 r.", into every day that it could be.
 import text_search
 import unicode
-import ../dates/calendar { Day, Month, date_of, first_day, month_in }
-import ../dates/day_set { DaySet, Span }
+import ../dates/calendar { Day, Month, date_of }
+import ../dates/day_set { DaySet }
+import ../dates/new_style { matching_days, months_in }
 import ../dates/old_style
 import ./months { every_month, month_names, months_for }
 import ./vocabulary { born_words, date_fillers, words_before_a_day, words_before_a_year }
@@ -140,7 +141,7 @@ fn new_style_days(first: Parts, second: Parts) -> DaySet? {
 
   // Then it may also be the first half's, so "25 XII/6 I 1890" could be in 1891.
   later_months = months_in(second.years(), second.months()).map(it => Month(it + step))
-  later = days_within(later_months, second.days())
+  later = new_style.days_within(later_months, second.days())
     .intersection(old_style.days_within(old_months, first.days()))
   DaySet.of(as_carved.spans + later.spans)
 }
@@ -307,51 +308,4 @@ fn Parts.meaning(self, style: Str = "") -> Text {
   }
 
   "{sentences.join(". ")}."
-}
-
-// Every real date that has one of these years, one of these months and one of these days.
-fn matching_days(years: [Int], months: [Int], days: [Int]) -> DaySet {
-  claim every day: Day {
-    date = date_of(day)
-    if years.has(date.year) and months.has(date.month) and days.has(date.day) { result.has(day) }
-  }
-
-  days_within(months_in(years, months), days)
-}
-
-fn months_in(years: [Int], months: [Int]) -> List<Month> {
-  years.flat_map(year => months.map(month => month_in(year, month)))
-}
-
-fn days_within(months: [Month], days: [Int]) -> DaySet {
-  claim every day: Day {
-    if months.has(calendar.month_of(day)) and days.has(date_of(day).day) { result.has(day) }
-  }
-
-  runs = day_set.runs_of(days)
-  var spans = List<Span>()
-  for at, month in months {
-    invariant every day: Day {
-      if months[..at].has(calendar.month_of(day)) and days.has(date_of(day).day) {
-        spans.any(span => span.has(day))
-      }
-    }
-
-    spans += runs_within(month, runs)
-  }
-
-  DaySet.of(spans)
-}
-
-// Runs of days of the month, such as the 20th to the 29th, as far as this month has them.
-fn runs_within(month: Month, runs: [Span]) -> List<Span> {
-  claim every day: Day {
-    if calendar.month_of(day) == month
-        and runs.any(run => run.first <= date_of(day).day <= run.last) {
-      result.any(span => span.has(day))
-    }
-  }
-
-  (start, end) = (first_day(month), first_day(month + 1))
-  runs.map(run => Span { first: start + run.first - 1, last: min(start + run.last, end) - 1 })
 }
