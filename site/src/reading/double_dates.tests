@@ -1,5 +1,5 @@
 // A day that's carved in both calendars.
-import ../dates/calendar { Day, date_of }
+import ../dates/calendar { date_of }
 import ./date_reader { read_date }
 import ./date_samples {
   DayInTwoStyles, carved_months, carved_numerals, in_old_style, loses, spans, written,
