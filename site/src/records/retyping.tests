@@ -1,5 +1,5 @@
 import random
-import ./stone { Kind, marked_stone, marks_of }
+import ./stone { Kind, Passage, marked_stone, marks_of }
 
 const jan = marked_stone("Jan Żak zm. 19?2 żył lat 70", [
   (0, :given_name, "Jan"), (0, :surname, "Żak"), (0, :death, "19?2"), (0, :age, "żył lat 70"),
