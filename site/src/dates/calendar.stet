@@ -118,5 +118,4 @@ pub proof fn birthdays_go_by_date(birth: Day, day: Day, years: u8, custom: Custo
   month_has_its_days(month_of(birth))
   prove first_day(month) + born.day <= first_day(month + 1)
   months_are_in_order(month + 1, month_of(day))
-  months_are_in_order(month_of(day) + 1, month)
 }
